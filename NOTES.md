@@ -1,0 +1,22 @@
+# Notes
+
+## Open questions about the spec
+- **Are years whole numbers?** The spec merges entries of "the same year", so they're taken to be.
+  A year such as 1998.5 is refused, and not rounded.
+- **Which curves are meant?** The accelerating model is a parabola. Its acceleration may have either
+  sign, so it can also win on a shoreline that's slowing down. The saturating model is an
+  exponential approach to a level. Each has three parameters, and the linear model has two.
+- **Who wins a tie between the two curves?** They have the same parameter count, so the spec's rule
+  doesn't say. The accelerating one does, since the spec names it first.
+- **Are the uncertainties to be trusted as given?** They're taken as known standard deviations, with
+  independent errors. So the AIC uses chi-square, and counts no parameter for the variance, which
+  agrees with the spec's "plus two". Standard errors aren't rescaled by the scatter.
+
+## Rules that must always hold
+1. No model is fitted to a transect with fewer distinct years than its parameter count plus two.
+2. Every transect is reported, once. If no model qualifies, it's reported without a fit.
+3. The chosen model has the lowest small-sample AIC, and a tie goes to the one with fewer parameters.
+4. Entries of one year count as one vintage, at their weighted average. No year is lost or made up.
+5. Each model is judged by its best fit, with each position weighted by its own uncertainty.
+6. A transect's result doesn't depend on the order of the rows, or on any other transect.
+7. Bad input, or a fit that broke down, never comes out looking like a rate.
