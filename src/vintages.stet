@@ -1,0 +1,58 @@
+// A transect's measurements, and how those of one year are merged.
+
+// One standard deviation of a position, in the same unit.
+pub type Uncertainty = F64 where it > 0.0, "has to be above zero"
+
+// Where the shoreline was in one year, as a distance from the baseline.
+pub data Vintage { year: Int, position: F64, uncertainty: Uncertainty }
+
+// Averages two entries with weights of 1 / uncertainty². It works with the ratio of the weights,
+// since the weights themselves can overflow.
+fn weighted_average(a: Vintage, b: Vintage) -> Vintage {
+  (surer, other) = if a.uncertainty <= b.uncertainty { (a, b) } else { (b, a) }
+  ratio = surer.uncertainty / other.uncertainty
+  other_weight = ratio * ratio
+  total_weight = 1.0 + other_weight
+  Vintage {
+    year: a.year,
+    position: surer.position + (other.position - surer.position) * (other_weight / total_weight),
+    uncertainty: surer.uncertainty / total_weight.sqrt(),
+  }
+}
+
+pub spec fn has_year(entries: [Vintage], year: Int) -> Bool {
+  any entry in entries { entry.year == year }
+}
+
+// True if the years strictly increase, so that no year is there twice.
+pub spec fn is_chronological(vintages: [Vintage]) -> Bool {
+  every later in 0..vintages.size {
+    every earlier in 0..later { vintages[earlier].year < vintages[later].year }
+  }
+}
+
+// Returns one vintage for each year that has an entry, oldest first.
+pub fn merge(entries: [Vintage]) -> List<Vintage> {
+  claim is_chronological(result)
+  claim every entry in entries { has_year(result, entry.year) }
+  claim every vintage in result { has_year(entries, vintage.year) }
+
+  // Sorting on every field keeps even the rounding independent of the order of the entries.
+  sorted = entries.sorted_by(entry => {
+    (entry.year, entry.position.ordered_bits(), entry.uncertainty.ordered_bits())
+  })
+
+  var merged = List<Vintage>()
+  for at, entry in sorted {
+    invariant is_chronological(merged)
+    invariant every vintage in merged { at > 0 and vintage.year <= sorted[at - 1].year }
+
+    if merged.last() is some(last) and last.year == entry.year {
+      merged[merged.size - 1] = weighted_average(last, entry)
+    } else {
+      merged.push(entry)
+    }
+  }
+
+  merged
+}
