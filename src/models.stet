@@ -1,0 +1,62 @@
+// The three curves that a shoreline may follow.
+//
+// Time is measured as progress through a transect's record, from 0 at its first vintage to 1 at its
+// last. That keeps the fits well conditioned, whatever the calendar years are.
+import extra/dual { Elementary }
+
+// These are in order of parameter count.
+pub table Model | parameter_count: Size {
+  linear        | 2
+  accelerating  | 3
+  saturating    | 3
+}
+
+// Every model is a curve from `start` to `start + change`, and is a straight line if `bend` is 0.
+// The linear model ignores `bend`. T is F64, or a dual number when derivatives are wanted.
+pub data Parameters<T: Float> { start: T, change: T, bend: T }
+
+pub Parameters is vector
+
+// Below this bend, the saturating formulas are close to 0 / 0, so their series are used instead.
+const series_limit = 1e-5
+
+// The share of the whole change that a saturating shoreline has made. Its bend is the length of the
+// record over the time in which the rate falls by a factor of e.
+fn saturated_share<T: Elementary>(bend: T, progress: F64) -> T {
+  if bend.real().abs() >= series_limit { return (bend * -progress).expm1() / (-bend).expm1() }
+  bend * (progress * (1.0 - progress) / 2.0) * (bend * ((1.0 - 2.0 * progress) / 6.0) + 1.0)
+    + progress
+}
+
+// The derivative of `saturated_share` at the end of the record.
+fn saturated_final_slope<T: Elementary>(bend: T) -> T {
+  if bend.real().abs() < series_limit { return 1.0 - bend / 2.0 + bend * bend / 12.0 }
+  -bend * (-bend).exp() / (-bend).expm1()
+}
+
+pub fn Model.position<T: Elementary>(self, parameters: Parameters<T>, progress: F64) -> T {
+  Parameters { start, change, bend } = parameters
+  match self {
+    :linear => start + change * progress
+    :accelerating => start + change * progress + bend * (progress * (progress - 1.0))
+    :saturating => start + change * saturated_share(bend, progress)
+  }
+}
+
+// The derivative of the position with respect to progress, at the last vintage.
+pub fn Model.final_slope<T: Elementary>(self, parameters: Parameters<T>) -> T {
+  match self {
+    :linear => parameters.change
+    :accelerating => parameters.change + parameters.bend
+    :saturating => parameters.change * saturated_final_slope(parameters.bend)
+  }
+}
+
+// The second derivative, at the last vintage.
+pub fn Model.final_curvature<T: Elementary>(self, parameters: Parameters<T>) -> T {
+  match self {
+    :linear => T(0.0)
+    :accelerating => parameters.bend * 2.0
+    :saturating => -parameters.bend * @final_slope(parameters)
+  }
+}
