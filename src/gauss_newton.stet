@@ -17,6 +17,7 @@ pub data Solution { parameters: Parameters<F64>, free: Free, chi_square: F64 }
 // The reasons that a model which qualifies may have no fit.
 pub table Breakdown | message: Str {
   out_of_range      | "the numbers are too extreme to calculate with"
+  no_convergence    | "Gauss-Newton did not converge"
 }
 
 // Any formula of the result also gives its derivatives by start, change and bend, in that order.
@@ -62,4 +63,113 @@ pub fn solve_linear(points: [Point]) -> Solution {
 
 pub fn solve_accelerating(points: [Point]) -> Solution {
   take_step(:accelerating, points, flat_start(0.0), :all_three)
+}
+
+// The saturating model can have several local minima, so its bend is scanned before it's refined.
+const first_trial_bend = 0.0625
+const trial_bend_ratio = 1.2
+
+// After this many time constants, the movement that's left is too small for an F64 to show.
+const time_constants_to_level = 40.0
+
+const max_steps = 200
+
+// Changes in chi-square, relative to 1 + chi-square. The first is too small to be worth a step, and
+// the second is safely more than rounding.
+const converged_change = 1e-14
+const real_change = 1e-10
+
+// The best start and change for this bend.
+fn hold_bend(points: [Point], from: Parameters<F64>) -> Solution {
+  take_step(:saturating, points, from, :start_and_change)
+}
+
+// From a straight line up to a shoreline that's already level at the second point.
+fn trial_bends(points: [Point]) -> List<F64> {
+  sharpest = time_constants_to_level / points[1].progress
+  var bends: List<F64> = [0.0], bend = first_trial_bend
+  while bend < sharpest {
+    bends.push(bend)
+    bend *= trial_bend_ratio
+  }
+
+  bends + [sharpest]
+}
+
+// Two trial bends that have a minimum between them.
+data Bracket { low: F64, high: F64 }
+
+// Returns the solution that this step leads to, if it's in the bracket and is better than
+// `to_beat`.
+fn try_step(
+  points: [Point],
+  to: Parameters<F64>,
+  bracket: Bracket,
+  to_beat: Solution,
+) -> Solution? {
+  if not (bracket.low <= to.bend <= bracket.high) { return none }
+  solution = hold_bend(points, to)
+  if solution.chi_square < to_beat.chi_square { solution } else { none }
+}
+
+// Takes a Gauss-Newton step, at the length that works best. Returns none at a minimum.
+fn improve(points: [Point], from: Solution, bracket: Bracket) -> Solution? {
+  system = linearize(:saturating, points, from.parameters, :all_three)
+
+  // There's no step if the curve is flat, since its bend then makes no difference.
+  step = try step_of(system)
+  var length = 1.0
+  while length * system.improvement() > converged_change * (1.0 + from.chi_square) {
+    if try_step(points, from.parameters + step * length, bracket, from) is some(found) {
+      // With large residuals, steps of the first length that works can crawl or zigzag.
+      var best = found
+      for factor in [2.0, 0.5] {
+        while try_step(points, from.parameters + step * (length * factor), bracket, best)
+            is some(better) {
+          best = better
+          length *= factor
+        }
+      }
+
+      return best
+    }
+
+    length /= 2.0
+  }
+
+  none
+}
+
+fn refine(points: [Point], from: Solution, bracket: Bracket, steps: Int = max_steps) -> Solution {
+  var best = from
+  for _ in 0..steps {
+    best = improve(points, best, bracket) else return Solution { ..best, free: :all_three }
+  }
+
+  fail Breakdown.no_convergence
+}
+
+fn is_really_better(a: Solution, b: Solution) -> Bool {
+  a.chi_square < b.chi_square - real_change * (1.0 + b.chi_square)
+}
+
+// Takes the points in order of progress. The best curve may be one of the model's two limits: a
+// straight line, or a jump between the first two points. Its bend is then held, and isn't free.
+pub fn solve_saturating(points: [Point]) -> Solution {
+  require points.size >= 2
+
+  trials = trial_bends(points).map(bend => hold_bend(points, flat_start(bend)))
+  line = trials[0]
+  jump = trials[trials.size - 1]
+  var best = if is_really_better(jump, line) { jump } else { line }
+  for at, trial in trials {
+    before = trials[max(at - 1, 0)]
+    after = trials[min(at + 1, trials.size - 1)]
+    if trial.chi_square > min(before.chi_square, after.chi_square) { continue }
+    bracket = Bracket { low: before.parameters.bend, high: after.parameters.bend }
+    refined = refine(points, trial, bracket)
+    if is_really_better(refined, best) { best = refined }
+  }
+
+  best
 }

@@ -1,3 +1,5 @@
+import random
+
 const uneven_progress = [0.0, 0.15, 0.2, 0.55, 0.8, 0.9, 1.0]
 
 fn points_on(model: Model, parameters: Parameters<F64>) -> List<Point> {
@@ -34,4 +36,73 @@ test "overflow is a breakdown" {
   var points = points_on(:linear, flat_start(0.0))
   points[1].position = 1e300
   expect solve_linear(points) fails :out_of_range
+}
+
+test "a saturating curve is recovered, from barely bent to nearly a jump" {
+  curve = Parameters { start: 120.0, change: -35.0, bend: each(0.001, 0.3, 4.0, 30.0) }
+  solution = solve_saturating(points_on(:saturating, curve))
+  expect_exact(solution, curve)
+  expect solution.free == :all_three
+}
+
+test "a shoreline that doesn't slow down gets the straight line, and never a negative bend" {
+  (change, bend) = each((-35.0, -20.0), (-35.0, 0.0), (0.0, 0.0))
+  points = points_on(:accelerating, Parameters { start: 120.0, change, bend })
+  expect solve_saturating(points) == solve_linear(points)
+}
+
+test "a shoreline that overshoots its level at the second point gets the jump" {
+  positions = [50.0, 19.0, 20.0, 21.0, 20.0]
+  points = List.filled_by(5, at => {
+    Point { progress: F64(at) / 4.0, position: positions[at], uncertainty: 1.0 }
+  })
+
+  solution = solve_saturating(points)
+  expect solution.free == :start_and_change
+  expect solution.parameters.change.is_near(-30.0, 1e-12)
+  expect solution.chi_square.is_near(2.0, 1e-12)
+}
+
+test "running out of steps is a breakdown, and not an answer" {
+  points = points_on(:saturating, Parameters { start: 120.0, change: -35.0, bend: 4.0 })
+  from = hold_bend(points, flat_start(3.0))
+  expect refine(points, from, Bracket { low: 2.0, high: 5.0 }, 1) fails :no_convergence
+}
+
+// Uneven times, uncertainties that differ a hundredfold, and up to 100 times the stated noise.
+fn rough_points(edit rng: random.Rng) -> List<Point> {
+  var years: List<F64> = [0.0]
+  for at in 0..rng.between(4, 11) { years.push(years[at] + (4.0 * rng.float()).exp()) }
+  change = 10.0.pow(4.0 * rng.float() - 2.0)
+  speed = 20.0 * rng.float() - 3.0
+  noise = 10.0.pow(3.0 * rng.float() - 1.0)
+  years.map(year => {
+    progress = year / years[years.size - 1]
+    uncertainty = 10.0.pow(2.0 * rng.float() - 1.0)
+    position = change * (-speed * progress).exp() + noise * uncertainty * rng.normal()
+    Point { progress, position, uncertainty }
+  })
+}
+
+// The chi-square of a textbook weighted regression on exp(-bend * progress).
+fn plain_chi_square(points: [Point], bend: F64) -> F64 {
+  rows = points.map(point => {
+    (point.uncertainty.powi(-2), (-bend * point.progress).exp(), point.position)
+  })
+
+  total = rows.sum(((w, _, _)) => w)
+  mean_x = rows.sum(((w, x, _)) => w * x) / total
+  mean_y = rows.sum(((w, _, y)) => w * y) / total
+  slope = rows.sum(((w, x, y)) => w * (x - mean_x) * (y - mean_y))
+    / rows.sum(((w, x, _)) => w * (x - mean_x).powi(2))
+  rows.sum(((w, x, y)) => w * (y - mean_y - slope * (x - mean_x)).powi(2))
+}
+
+test "no bend in a fine sweep fits rough data better" (seed: Int) {
+  var rng = random.new(seed)
+  points = rough_points(edit rng)
+  found = solve_saturating(points).chi_square
+  for step in 0..900 {
+    expect found <= plain_chi_square(points, 0.001 * 1.02.powi(step)) + 1e-8 * (1.0 + found)
+  }
 }
