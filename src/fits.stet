@@ -1,0 +1,110 @@
+// Fits one model to a transect's vintages, and gives the result in years.
+import extra/dual { Dual }
+import ./gauss_newton { Breakdown, Point, Solution }
+import ./least_squares { System }
+import ./models { Model }
+import ./vintages { Vintage }
+
+pub type Finite = F64 where it.is_finite()
+
+// There's no standard error for a value that the fit assumes, and doesn't measure.
+pub data Estimate { value: Finite, standard_error: Finite? }
+
+pub data Rates {
+  mean: Estimate,          // from the first vintage to the last, per year
+  latest: Estimate,        // at the last vintage, per year
+  acceleration: Estimate,  // at the last vintage, per year²
+}
+
+pub data Fit { model: Model, rates: Rates, chi_square: Finite, aicc: Finite }
+
+// The decimal places that an AICc is rounded to, so that rounding errors can't decide a tie.
+pub const aicc_places = 6
+
+// An F64 has about 16 digits. If a transect's whole range is more than this many times its smallest
+// uncertainty, or this many years, too few are left to tell a good fit from a bad one.
+const max_dynamic_range = 1e12
+
+pub fn qualifies(model: Model, distinct_years: Size) -> Bool {
+  distinct_years >= model.parameter_count + 2
+}
+
+fn finite(value: F64) -> Finite { Finite.of(value) else fail Breakdown.out_of_range }
+
+// The small-sample AIC for known Gaussian errors, without the constant that all models share.
+fn aicc(model: Model, chi_square: F64, distinct_years: Size) -> F64 {
+  proved require qualifies(model, distinct_years)
+
+  k = F64(model.parameter_count)
+  (chi_square + 2.0 * k + 2.0 * k * (k + 1.0) / (F64(distinct_years) - k - 1.0)).round_to(
+    aicc_places
+  )
+}
+
+fn years_between(from: Vintage, to: Vintage) -> F64 { F64(i128(to.year) - i128(from.year)) }
+
+// Positions are taken from the first one, so that a distant baseline doesn't cost any digits.
+fn points_of(record: [Vintage], span: F64) -> List<Point> {
+  points = record.map(vintage => Point {
+    progress: years_between(record[0], vintage) / span,
+    position: vintage.position - record[0].position,
+    uncertainty: vintage.uncertainty,
+  })
+
+  var reach = 0.0, finest = F64.infinity()
+  for point in points {
+    reach = max(reach, point.position.abs())
+    finest = min(finest, point.uncertainty)
+  }
+
+  if reach / finest > max_dynamic_range or span > max_dynamic_range { fail Breakdown.out_of_range }
+  points
+}
+
+// The standard errors come from the Jacobian at the solution, by the delta method.
+fn rates_of(model: Model, points: [Point], solution: Solution, span: F64) -> Rates {
+  system = gauss_newton.linearize(model, points, solution.parameters, solution.free)
+  variables = gauss_newton.as_variables(solution.parameters)
+  is_bend_measured = solution.free == :all_three
+  Rates {
+    mean: estimate(system, variables.change / span, true),
+    latest: estimate(
+      system,
+      model.final_slope(variables) / span,
+      model == :linear or is_bend_measured,
+    ),
+    acceleration: estimate(
+      system,
+      model.final_curvature(variables) / (span * span),
+      is_bend_measured,
+    ),
+  }
+}
+
+fn estimate(system: System, quantity: Dual<F64, 3>, is_measured: Bool) -> Estimate {
+  Estimate {
+    value: finite(quantity.v),
+    standard_error: if is_measured { finite(system.standard_error(quantity.d)) } else { none },
+  }
+}
+
+pub fn fit(model: Model, record: [Vintage]) -> Fit {
+  // Together, these say that the record has enough distinct years.
+  proved require vintages.is_chronological(record), record.size >= model.parameter_count + 2
+  claim if succeeds { result.model == model }
+
+  span = years_between(record[0], record[record.size - 1])
+  points = points_of(record, span)
+  solution = match model {
+    :linear => gauss_newton.solve_linear(points)
+    :accelerating => gauss_newton.solve_accelerating(points)
+    :saturating => gauss_newton.solve_saturating(points)
+  }
+
+  Fit {
+    model,
+    rates: rates_of(model, points, solution, span),
+    chi_square: finite(solution.chi_square),
+    aicc: finite(aicc(model, solution.chi_square, record.size)),
+  }
+}

@@ -1,0 +1,90 @@
+import random
+import ./vintages { Uncertainty }
+
+// A vintage every ten years from 1980.
+fn decades(positions: [F64], uncertainty: Uncertainty = 2.0) -> List<Vintage> {
+  List.filled_by(positions.size, at => {
+    Vintage { year: 1980 + 10 * at, position: positions[at], uncertainty }
+  })
+}
+
+fn expect_estimate(found: Estimate, value: F64, standard_error: F64) {
+  expect found.value.is_near(value, 1e-9)
+  expect found.standard_error is some(error) and error.is_near(standard_error, 1e-9)
+}
+
+expect not qualifies(:linear, 3) and qualifies(:linear, 4)
+expect not qualifies(:accelerating, 4) and qualifies(:accelerating, 5)
+expect not qualifies(:saturating, 4) and qualifies(:saturating, 5)
+
+test "a line, worked by hand" {
+  line = fit(:linear, decades([101.0, 89.0, 79.0, 71.0]))
+
+  // The squares of the years' distances from their mean add up to 500.
+  expect_estimate(line.rates.mean, -1.0, 2.0 / 500.0.sqrt())
+  expect line.rates.latest == line.rates.mean
+  expect line.rates.acceleration == Estimate { value: 0.0, standard_error: none }
+  expect line.chi_square.is_near(1.0, 1e-12)
+  expect line.aicc == 1.0 + 4.0 + 12.0
+}
+
+test "a parabola, worked by hand" {
+  parabola = fit(:accelerating, decades([100.0, 99.0, 96.0, 91.0, 84.0]))
+
+  // About the middle year, the variances of the coefficients of t and t² are independent.
+  (of_t, of_square) = (4.0 / 1000.0, 4.0 / 140_000.0)
+  expect_estimate(parabola.rates.mean, -0.4, of_t.sqrt())
+  expect_estimate(parabola.rates.latest, -0.8, (of_t + 1600.0 * of_square).sqrt())
+  expect_estimate(parabola.rates.acceleration, -0.02, 2.0 * of_square.sqrt())
+  expect parabola.aicc == 6.0 + 24.0
+}
+
+test "a distance that halves every ten years" {
+  rates = fit(:saturating, decades([160.0, 80.0, 40.0, 20.0, 10.0])).rates
+  decay = 2.0.ln() / 10.0
+  expect rates.mean.value.is_near(-150.0 / 40.0, 1e-7)
+  expect rates.latest.value.is_near(-10.0 * decay, 1e-7)
+  expect rates.acceleration.value.is_near(10.0 * decay * decay, 1e-7)
+}
+
+test "a jump has a mean rate, but its latest rate of zero claims no standard error" {
+  rates = fit(:saturating, decades([50.0, 19.0, 20.0, 21.0, 20.0])).rates
+  expect_estimate(rates.mean, -30.0 / 40.0, 5.0.sqrt() / 40.0)
+  expect rates.latest.value.abs() < 1e-12 and rates.latest.standard_error is none
+  expect rates.acceleration.standard_error is none
+}
+
+test "the standard errors match the scatter of repeated surveys" {
+  model = each(Model.all)
+  truth = decades([160.0, 112.0, 78.4, 54.9, 38.4, 26.9, 18.8])
+  expected = fit(model, truth).rates
+  var rng = random.new(1), squares = 0.0
+  for _ in 0..2000 {
+    survey = decades(truth.map(vintage => vintage.position + 2.0 * rng.normal()))
+    squares += (fit(model, survey).rates.latest.value - expected.latest.value).powi(2)
+  }
+
+  scatter = (squares / 2000.0).sqrt()
+  expect expected.latest.standard_error is some(error) and (scatter / error).is_near(1.0, 0.05)
+}
+
+test "moving the baseline or the calendar changes nothing" {
+  model = each(Model.all)
+  record = decades([160.0, 81.0, 39.0, 22.0, 9.0])
+  moved = record.map(vintage => {
+    Vintage { ..vintage, year: vintage.year - 5000, position: vintage.position + 5e9 }
+  })
+
+  expect fit(model, moved) == fit(model, record)
+}
+
+test "numbers that an F64 can't resolve are a breakdown" {
+  model = each(Model.all)
+  expect fit(model, decades([1.0, 2.0, 3.0, 4.0, 5.0], 1e-14)) fails :out_of_range
+  expect fit(model, decades([0.0; 5], 5e-324)) fails :out_of_range
+  expect fit(model, decades([-1e308, 1e308, 0.0, 0.0, 0.0], 1e308)) fails :out_of_range
+
+  var ancient = decades([1.0, 2.0, 3.0, 4.0, 5.0])
+  ancient[0].year = Int.min_value()
+  expect fit(model, ancient) fails :out_of_range
+}
