@@ -1,7 +1,7 @@
 // A transect's measurements, and how those of one year are merged.
 
 // One standard deviation of a position, in the same unit.
-pub type Uncertainty = F64 where it > 0.0, "has to be above zero"
+pub type Uncertainty = F64 where it > 0.0 and it.is_finite(), "has to be a number above zero"
 
 // Where the shoreline was in one year, as a distance from the baseline.
 pub data Vintage { year: Int, position: F64, uncertainty: Uncertainty }

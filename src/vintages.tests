@@ -4,6 +4,7 @@ fn entry(year: Int, position: F64, uncertainty: Uncertainty) -> Vintage {
   Vintage { year, position, uncertainty }
 }
 
+expect Uncertainty.of(0.0) is none and Uncertainty.of(F64.infinity()) is none
 expect merge([]).is_empty()
 
 test "different years are kept as they are, oldest first" {

@@ -1,0 +1,86 @@
+import ./fits { Estimate, Finite, Rates }
+
+fn entries(rows: [(Int, F64)]) -> List<Vintage> {
+  rows.map(((year, position)) => Vintage { year, position, uncertainty: 1.0 })
+}
+
+// A vintage every ten years from 1980.
+fn decades(positions: [F64]) -> List<Vintage> {
+  entries(List.filled_by(positions.size, at => (1980 + 10 * at, positions[at])))
+}
+
+fn winner(transect: [Vintage]) -> Model? {
+  if analyze(transect).outcome is :fitted(chosen, _) { chosen.model } else { none }
+}
+
+test "each model wins on its own kind of shoreline" {
+  expect winner(decades([100.0, 91.0, 80.0, 69.0, 61.0, 50.0])) == :linear
+  expect winner(decades([100.0, 98.0, 92.0, 82.0, 68.0, 50.0])) == :accelerating
+  expect winner(decades([164.0, 132.0, 116.0, 108.0, 104.0, 102.0])) == :saturating
+  expect winner(decades([100.0, 69.0, 70.0, 71.0, 70.0, 70.0])) == :saturating
+  expect winner(decades([7.0; 6])) == :linear
+}
+
+test "a perfect parabola needs five years, and anything needs four" {
+  parabola = decades([900.0, 800.0, 500.0, 0.0, -700.0])
+  expect winner(parabola) == :accelerating
+  expect winner(parabola[..4]) == :linear
+  expect analyze(parabola[..each(0..4)]).outcome is :too_few_years
+}
+
+test "repeated years don't count toward the minimum" {
+  three_years = decades([900.0, 800.0, 500.0])
+  expect analyze(three_years + three_years).outcome is :too_few_years
+  four_years = decades([900.0, 800.0, 500.0, 0.0])
+  expect winner(four_years + four_years) == :linear
+}
+
+test "a tie on real data goes to the line, whatever the rounding errors" {
+  // The parabola lowers chi-square by 14 * bend², and with five years its penalty is 20 more.
+  offset = F64(each(0..50)) * 1.7
+  for (excess, expected) in [(0.0, Model.linear), (1e-5, Model.accelerating)] {
+    bend = ((20.0 + excess) / 14.0).sqrt()
+    transect = decades([-2.0, -1.0, 0.0, 1.0, 2.0].map(t => offset * (1.0 - t) - bend * t * t))
+    expect winner(transect) == expected
+  }
+}
+
+fn scored(model: Model, aicc: Finite) -> Fit {
+  zero = Estimate { value: 0.0, standard_error: none }
+  Fit {
+    model,
+    rates: Rates { mean: zero, latest: zero, acceleration: zero },
+    chi_square: 0.0,
+    aicc,
+  }
+}
+
+test "a tie between the two curves goes to the accelerating one" {
+  expect choose(Model.all.map(model => scored(model, 9.0)))?.model == :linear
+  expect choose(
+    Model.all.map(model => scored(model, if model == :linear { 9.5 } else { 9.0 }))
+  )?.model == :accelerating
+}
+
+test "a breakdown leaves the transect without a model" {
+  expect analyze(decades([0.0, 1e200, 0.0, 0.0])).outcome == :broke_down(:linear, :out_of_range)
+}
+
+data Sample { year: u8, position: i16, uncertainty: u8 }
+
+test "ordinary numbers never break down, and a curve only wins by fitting better" (
+  samples: List<Sample>,
+) {
+  outcome = analyze(samples.map(sample => Vintage {
+    year: 1800 + Int(sample.year),
+    position: F64(sample.position) / 10.0,
+    uncertainty: (F64(sample.uncertainty) + 1.0) / 10.0,
+  })).outcome
+
+  expect outcome is not :broke_down(_, _)
+  if outcome is :fitted(chosen, candidates) and chosen.model != :linear {
+    expect chosen.chi_square < candidates[0].chi_square - 2.0
+  }
+}
+
+test "no numbers at all make it panic or hang" (transect: List<Vintage>) { _ = analyze(transect) }
