@@ -1,0 +1,47 @@
+// Reads the table of shoreline positions.
+import csv
+import ./fits { Finite }
+import ./vintages { Uncertainty, Vintage }
+
+type Name = Text where not it.is_empty(), "can't be blank"
+
+pub data Row { transect: Name, year: Int, position: Finite, uncertainty: Uncertainty }
+
+Row is csv.Csv
+
+pub data MissingColumn { name: Text }
+
+MissingColumn is Shown {
+  fn text(self) -> LogLine { "the header has no column called {@name}" }
+}
+
+pub fn read_rows(text: Str) -> List<Row> {
+  var reader = csv.named_reader(text, ','), rows = List<Row>()
+  reader.rename_columns(name => name.trim().lower_ascii())
+
+  // Decoding would only notice this if the file had a row.
+  for name in csv.column_names<Row>() {
+    if not reader.names.has(name) { fail MissingColumn { name } }
+  }
+
+  while reader.next() {
+    // A spreadsheet saves an empty row as a line of commas.
+    if reader.row.all(cell => cell.is_blank()) { continue }
+    rows.push(reader.decode<Row>(csv.RecordOptions { trim_cells: true }))
+  }
+
+  rows
+}
+
+// The transects are in the order of their first rows.
+pub fn by_transect(rows: [Row]) -> Map<Text, List<Vintage>> {
+  claim every row in rows { result.has(row.transect) }
+
+  var transects = Map<Text, List<Vintage>>()
+  for row in rows {
+    entry = Vintage { year: row.year, position: row.position, uncertainty: row.uncertainty }
+    transects.get_or_insert(row.transect, []).push(entry)
+  }
+
+  transects
+}

@@ -1,0 +1,56 @@
+const header = "transect,year,position,uncertainty\n"
+
+fn complaint(text: Str) -> Text {
+  _ = read_rows(text) catch e { return "{e}" }
+  "none"
+}
+
+test "rows are grouped by transect, in order of first appearance" {
+  transects = by_transect(read_rows(header + "b,1990,-1.5,2\na,1950,7,0.5\nb,1980,3e2,1\n"))
+  expect transects.keys() == ["b", "a"]
+  expect transects["a"] == [Vintage { year: 1950, position: 7.0, uncertainty: 0.5 }]
+  expect transects["b"] == [
+    Vintage { year: 1990, position: -1.5, uncertainty: 2.0 },
+    Vintage { year: 1980, position: 300.0, uncertainty: 1.0 },
+  ]
+}
+
+test "a spreadsheet's export is read" {
+  text = "\u{feff}Year, Source, Uncertainty, Position, Transect\r\n"
+    + "1990, photo, 2, 14.5,\"Pier, north \"\r\n,,,,\r\n\r\n"
+  expect read_rows(text)
+    == [Row { transect: "Pier, north", year: 1990, position: 14.5, uncertainty: 2.0 }]
+}
+
+test "a missing column is refused, even with no rows" {
+  expect read_rows(header).is_empty()
+  expect complaint("transect,year,position\n") == "the header has no column called uncertainty"
+  expect complaint("") == "the header has no column called transect"
+}
+
+test "a bad cell is refused, with its line and column" {
+  (row, column) = each(
+    (" ,1990,1,1", "transect"),
+    ("a,1990.5,1,1", "year"),
+    ("a,,1,1", "year"),
+    ("a,99999999999999999999,1,1", "year"),
+    ("a,1990,,1", "position"),
+    ("a,1990,NaN,1", "position"),
+    ("a,1990,1e999,1", "position"),
+    ("a,1990,1,0", "uncertainty"),
+    ("a,1990,1,-2", "uncertainty"),
+    ("a,1990,1,Infinity", "uncertainty"),
+    ("a,1990,1,", "uncertainty"),
+  )
+
+  expect read_rows("{header}a,1980,1,1\n{row}\n") fails csv.RecordError(e)
+    and e.line == 3
+    and e.column == column
+}
+
+test "a decimal comma doesn't shift the cells" {
+  expect read_rows(header + "a,1990,1,5,2\n") fails csv.ParseError {
+    line: 2,
+    kind: :wrong_cell_count,
+  }
+}
