@@ -1,0 +1,114 @@
+// These tests run the real main on a simulated machine.
+import random
+import server/scenarios { CommandResult, read_file, run_command, write_file }
+
+const header = "transect,year,position,uncertainty\n"
+
+const output_header = "transect,vintages,first_year,last_year,model,mean_rate,mean_rate_se,"
+  + "latest_rate,latest_rate_se,acceleration,acceleration_se,chi_square,linear_rate,linear_rate_se,"
+  + "aicc_linear,aicc_accelerating,aicc_saturating,note\n"
+
+// A vintage every ten years from 1980, each with an uncertainty of 2.
+fn decades(name: Str, positions: [F64]) -> Text {
+  List.filled_by(positions.size, at => "{name},{1980 + 10 * at},{positions[at]},2\n").join("")
+}
+
+fn with_tool(scene: fn()) {
+  file = header + decades("a", [101.0, 89.0, 79.0, 71.0])
+  scenarios.run(main, autostart: false, files: [("in.csv", file)], scene)
+}
+
+fn expect_rows(rows: Str, expected: Str) {
+  with_tool(() => {
+    expect run_command("", input: header + rows)
+      == CommandResult { stdout: output_header + expected }
+  })
+}
+
+const line_row = "a,4,1980,2010,linear,-1.000000,0.089443,-1.000000,0.089443,0.000000,,1.000000,"
+  + "-1.000000,0.089443,17.000000,,,\n"
+
+test "a file and standard input give the same" with scenarios {
+  with_tool(() => {
+    expected = CommandResult { stdout: output_header + line_row }
+    expect run_command("in.csv") == expected
+    expect run_command("-", input: read_file("in.csv") else panic("it was written")) == expected
+  })
+}
+
+test "a parabola, with every model's AICc" with scenarios {
+  expect_rows(
+    decades("b", [100.0, 96.0, 84.0, 64.0, 36.0]),
+    "b,5,1980,2020,accelerating,-1.600000,0.063246,-3.200000,0.222967,-0.080000,0.010690,0.000000,"
+      + "-1.600000,0.063246,66.000000,30.000000,86.000000,\n",
+  )
+}
+
+test "a jump is flagged, and its zeros have no sign" with scenarios {
+  expect_rows(
+    decades("c", [50.0, 19.0, 20.0, 21.0, 20.0]),
+    "c,5,1980,2020,saturating,-0.750000,0.055902,0.000000,,0.000000,,0.500000,"
+      + "-0.580000,0.063246,106.400000,62.114286,30.500000,"
+      + "already level at the second vintage: the latest rate is not measured\n",
+  )
+}
+
+test "four rows in three years are reported without a fit" with scenarios {
+  expect_rows(
+    decades("\"Pier, 007\"", [3.0, 2.0, 1.0]) + "\"Pier, 007\",1990,2.5,1\n",
+    "\"Pier, 007\",3,1980,2000,none,,,,,,,,,,,,,too few distinct years for any model\n",
+  )
+}
+
+test "no rows give just the header" with scenarios { expect_rows("", "") }
+
+test "a breakdown exits with 1, and the other transects are still reported" with scenarios {
+  input = header + decades("z", [0.0, 1e200, 0.0, 0.0]) + decades("a", [101.0, 89.0, 79.0, 71.0])
+  with_tool(() => {
+    expect run_command("", input: input) == CommandResult {
+      exit_code: 1,
+      stdout: output_header
+        + "z,4,1980,2010,none,,,,,,,,,,,,,"
+        + "the linear fit failed: the numbers are too extreme to calculate with\n"
+        + line_row,
+      stderr: "retreat-fit: the fit failed for 1 of the transects: see the note column\n",
+    }
+  })
+}
+
+fn refusal(message: Str) -> CommandResult {
+  CommandResult { exit_code: 2, stderr: "retreat-fit: {message}\n" }
+}
+
+test "bad input exits with 2, and prints no rates" with scenarios {
+  with_tool(() => {
+    expect run_command("", input: header + decades("a", [4.0, 3.0, 2.0, 1.0]) + "b,1990,1,0\n")
+      == refusal("uncertainty: has to be a number above zero, on line 6")
+    expect run_command("gone.csv") == refusal("\"gone.csv\": no such file or folder")
+    write_file("latin1.csv", [u8(0xe9)])
+    expect run_command("latin1.csv") == refusal("the input isn't UTF-8")
+  })
+}
+
+type Name = north | south
+type SampleYear = Int where 2000 <= it <= 2009
+data Sample { name: Name, year: SampleYear, position: i16, uncertainty: u8 }
+
+fn results_for(samples: [Sample]) -> List<Text> {
+  rows = samples.map(row => "{row.name.name},{row.year},{row.position},{row.uncertainty}.5\n")
+  result = run_command("", input: header + rows.join(""))
+  expect result.exit_code == 0
+  result.stdout.lines()[1..].map(line => Text(line))
+}
+
+test "a transect's row is the same alone, and shuffled among others" (
+  samples: List<Sample>,
+  seed: Int,
+) with scenarios {
+  var shuffled = copy samples, rng = random.new(seed)
+  rng.shuffle(edit shuffled)
+  with_tool(() => {
+    alone = Name.all.flat_map(name => results_for(samples.filter(row => row.name == name)))
+    expect results_for(shuffled).sorted() == alone
+  })
+}
