@@ -20,3 +20,7 @@
 5. Each model is judged by its best fit, with each position weighted by its own uncertainty.
 6. A transect's result doesn't depend on the order of the rows, or on any other transect.
 7. Bad input, or a fit that broke down, never comes out looking like a rate.
+
+## Other rules
+- A saturating curve has to beat the straight line and the jump by more than rounding, which is
+  1e-10 of 1 + chi-square. Otherwise that limit is its fit.

@@ -1,0 +1,19 @@
+#!/bin/sh
+# A whole coast of 20,000 transects, and then one transect with 20,000 vintages.
+set -e
+
+awk 'BEGIN {
+  print "transect,year,position,uncertainty"
+  for (year = 1930; year <= 2020; year += 10)
+    for (t = 0; t < 20000; t++)
+      printf "T%d,%d,%.2f,1\n", t, year, 200 - 0.01 * (t % 2) * (year - 1930) ^ 2 + sin(t + year) / 10
+}' > coast.csv
+"$PROGRAM" coast.csv > coast.out
+test "$(grep -c '^T[0-9]*[02468],10,1930,2020,linear,' coast.out)" -eq 10000
+test "$(grep -c '^T[0-9]*[13579],10,1930,2020,accelerating,' coast.out)" -eq 10000
+
+awk 'BEGIN {
+  print "transect,year,position,uncertainty"
+  for (year = 0; year < 20000; year++) printf "long,%d,%.4f,1\n", year, 500 * exp(-year / 4000)
+}' | "$PROGRAM" > long.out
+grep -q '^long,20000,0,19999,saturating,' long.out

@@ -1,0 +1,161 @@
+#!/usr/bin/env python3
+"""Compares the built program's whole output with a slow, plain version, on made-up transects.
+
+The plain version shares no method with the program. It uses the textbook form of each curve, the
+normal equations in 80-digit decimals, and a golden-section search for the saturating decay rate.
+"""
+import csv
+import io
+import math
+import os
+import random
+import subprocess
+from collections import Counter
+from decimal import Decimal, getcontext
+
+getcontext().prec = 80
+ONE = Decimal(1)
+PARAMETER_COUNTS = {"linear": 2, "accelerating": 3, "saturating": 3}
+
+
+def dot(a, b):
+    return sum(x * y for x, y in zip(a, b))
+
+
+def covariance(points, basis):
+    """Inverts the normal matrix. Each point is (time, position, weight)."""
+    rows = [(basis(t), w) for t, _, w in points]
+    n = len(rows[0][0])
+    m = [[sum(w * r[i] * r[j] for r, w in rows) for j in range(n)]
+         + [Decimal(i == j) for j in range(n)] for i in range(n)]
+    for i in range(n):
+        m[i] = [x / m[i][i] for x in m[i]]
+        m = [row if row is m[i] else [x - row[i] * y for x, y in zip(row, m[i])] for row in m]
+    return [row[n:] for row in m]
+
+
+def regress(points, basis):
+    sums = [sum(column) for column in zip(*([w * y * x for x in basis(t)] for t, y, w in points))]
+    coefficients = [dot(row, sums) for row in covariance(points, basis)]
+    return coefficients, sum(w * (y - dot(coefficients, basis(t))) ** 2 for t, y, w in points)
+
+
+def summary(chi_square, matrix, **rates):
+    """Each rate is its value and its gradient, which is None if it has no standard error."""
+    cells = {"chi_square": chi_square}
+    for name, (value, gradient) in rates.items():
+        cells[name] = value
+        cells[name + "_se"] = gradient and dot(gradient, [dot(r, gradient) for r in matrix]).sqrt()
+    return cells
+
+
+def linear(points, _span):
+    basis = lambda t: [ONE, t]
+    (_, b), chi_square = regress(points, basis)
+    return summary(chi_square, covariance(points, basis),
+                   mean_rate=(b, [0, 1]), latest_rate=(b, [0, 1]), acceleration=(0, None))
+
+
+def accelerating(points, span):
+    basis = lambda t: [ONE, t, t * t]
+    (_, b, c), chi_square = regress(points, basis)
+    return summary(chi_square, covariance(points, basis), mean_rate=(b + c * span, [0, 1, span]),
+                   latest_rate=(b + 2 * c * span, [0, 1, 2 * span]), acceleration=(2 * c, [0, 0, 2]))
+
+
+def saturating(points, span):
+    """level + a * exp(-k * t), for k > 0."""
+    profile = lambda k: regress(points, lambda t: [ONE, (-k * t).exp()])
+    grid = [Decimal("1e-12")] + [Decimal("1e-4") * Decimal("1.25") ** i for i in range(60)]
+    grid = [k for k in grid if k * points[1][0] < 50]
+    at = min(range(len(grid)), key=lambda i: profile(grid[i])[1])
+    low, high = grid[max(at - 1, 0)], grid[min(at + 1, len(grid) - 1)]
+    for _ in range(45):
+        inset = (high - low) * Decimal("0.382")
+        if profile(low + inset)[1] < profile(high - inset)[1]:
+            high -= inset
+        else:
+            low += inset
+    k = (low + high) / 2
+    (_, a), chi_square = profile(k)
+
+    jump = lambda t: [ONE, Decimal(t == 0)]
+    (_, drop), jump_chi_square = regress(points, jump)
+    if jump_chi_square - chi_square <= Decimal("1e-10") * (1 + jump_chi_square):  # See NOTES.md.
+        return summary(jump_chi_square, covariance(points, jump), mean_rate=(-drop / span, [0, -1 / span]),
+                       latest_rate=(0, None), acceleration=(0, None))
+
+    e = (-k * span).exp()
+    jacobian = lambda t: [ONE, (-k * t).exp(), -a * t * (-k * t).exp()]
+    return summary(chi_square, covariance(points, jacobian),
+                   mean_rate=(a * (e - 1) / span, [0, (e - 1) / span, -a * e]),
+                   latest_rate=(-a * k * e, [0, -k * e, -a * e * (1 - k * span)]),
+                   acceleration=(a * k * k * e, [0, k * k * e, a * k * e * (2 - k * span)]))
+
+
+def expected_cells(entries):
+    years = sorted({year for year, _, _ in entries})
+    points = []
+    for year in years:
+        group = [(Decimal(y), Decimal(u) ** -2) for when, y, u in entries if when == year]
+        weight = sum(w for _, w in group)
+        points.append((Decimal(year - years[0]), sum(y * w for y, w in group) / weight, weight))
+
+    n = len(years)
+    cells = {"vintages": n, "first_year": years[0], "last_year": years[-1], "model": "none"}
+    best = None
+    for model in (linear, accelerating, saturating):
+        name = model.__name__
+        k = PARAMETER_COUNTS[name]
+        if n < k + 2:
+            continue
+        fit = model(points, points[-1][0])
+        aicc = fit["chi_square"] + 2 * k + Decimal(2 * k * (k + 1)) / (n - k - 1)
+        cells["aicc_" + name] = aicc
+        if model is linear:
+            cells.update(linear_rate=fit["mean_rate"], linear_rate_se=fit["mean_rate_se"])
+        if best is None or aicc < best:
+            best = aicc
+            cells.update(fit, model=name)
+    return cells
+
+
+def made_up_transect(rng):
+    rate, curve, decay = rng.gauss(-1, 1), rng.gauss(0, 0.02), math.exp(rng.uniform(-5, -1))
+    years = [rng.randint(1930, 2025) for _ in range(rng.randint(1, 12))]
+    shape = rng.choice([lambda t: rate * t, lambda t: rate * t + curve * t * t,
+                        lambda t: 60 * rate * -math.expm1(-decay * t), lambda t: 40 * (t > 0)])
+    entries = []
+    for year in years + rng.sample(years, len(years) // 4):
+        uncertainty = rng.uniform(0.2, 8)
+        position = 300 + shape(year - min(years)) + rng.gauss(0, uncertainty)
+        entries.append((year, f"{position:.2f}", f"{uncertainty:.2f}"))
+    return entries
+
+
+def agrees(found, expected):
+    if expected is None or isinstance(expected, str):
+        return found == (expected or "")
+    return found != "" and abs(Decimal(found) - expected) <= Decimal("1e-6")
+
+
+def main():
+    rng = random.Random(int(os.environ.get("SEED", 1)))
+    transects = {f"T{i}": made_up_transect(rng) for i in range(150)}
+    rows = [f"{name},{year},{y},{u}\n" for name, entries in transects.items() for year, y, u in entries]
+    rng.shuffle(rows)
+    output = subprocess.run([os.environ["PROGRAM"]], capture_output=True, text=True, check=True,
+                            input="transect,year,position,uncertainty\n" + "".join(rows)).stdout
+    results = list(csv.DictReader(io.StringIO(output)))
+    assert [row["transect"] for row in results] == list(dict.fromkeys(r.split(",")[0] for r in rows))
+
+    for row in results:
+        expected = expected_cells(transects[row["transect"]])
+        for column in row.keys() - {"transect", "note"}:
+            assert agrees(row[column], expected.get(column)), (column, expected.get(column), row)
+
+    kinds = Counter((row["model"], bool(row["note"])) for row in results)
+    assert len(kinds) == 5, f"each model, a jump and no fit should all come up: {kinds}"
+
+
+main()
