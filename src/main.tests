@@ -53,6 +53,17 @@ test "a jump is flagged, and its zeros have no sign" with scenarios {
   )
 }
 
+test "a near jump doesn't pass for a shoreline that's known to be still" with scenarios {
+  with_tool(() => {
+    near_jump = decades("d", [50.0, 20.1, 20.0, 20.0, 20.0])
+    gradual = decades("e", [160.0, 80.0, 40.0, 20.0, 10.0])
+    rows = run_command("", input: header + near_jump + gradual).stdout.lines()
+    expect rows[1].contains(",saturating,") and rows[1].contains(",0.000000,0.000000,")
+    expect rows[1].contains("the latest rate is less sure than its standard error says")
+    expect rows[2].contains(",saturating,") and rows[2].ends_with(",")
+  })
+}
+
 test "four rows in three years are reported without a fit" with scenarios {
   expect_rows(
     decades("\"Pier, 007\"", [3.0, 2.0, 1.0]) + "\"Pier, 007\",1990,2.5,1\n",

@@ -39,18 +39,28 @@ fn cells(estimate: Estimate) -> (Text?, Text?) {
   (number(estimate.value), estimate.standard_error.map(error => number(error)))
 }
 
+// A saturating curve's latest rate falls exponentially with its bend, and so does that rate's
+// standard error. If the bend is vague, the two can both be tiny, and look like a shoreline known
+// to be still.
+fn caveat(chosen: Fit) -> Text? {
+  if chosen.model != :saturating { return none }
+  latest = chosen.rates.latest
+
+  // Of the two limits that have no standard error, the straight line always loses to the linear
+  // model.
+  error = latest.standard_error
+    else return "already level at the second vintage: the latest rate is not measured"
+  if error < latest.value.abs() { return none }
+  "how fast it leveled off is poorly known: the latest rate is less sure than its standard error says"
+}
+
 fn Row.add_chosen(edit self, chosen: Fit) {
   @model = chosen.model.name
   (@mean_rate, @mean_rate_se) = cells(chosen.rates.mean)
   (@latest_rate, @latest_rate_se) = cells(chosen.rates.latest)
   (@acceleration, @acceleration_se) = cells(chosen.rates.acceleration)
   @chi_square = number(chosen.chi_square)
-
-  // The saturating model's other limit is the straight line, which always loses to the linear
-  // model.
-  if chosen.rates.latest.standard_error is none {
-    @note = "already level at the second vintage: the latest rate is not measured"
-  }
+  @note = caveat(chosen)
 }
 
 fn Row.add_candidate(edit self, candidate: Fit) {

@@ -154,8 +154,8 @@ def main():
         for column in row.keys() - {"transect", "note"}:
             assert agrees(row[column], expected.get(column)), (column, expected.get(column), row)
 
-    kinds = Counter((row["model"], bool(row["note"])) for row in results)
-    assert len(kinds) == 5, f"each model, a jump and no fit should all come up: {kinds}"
+    kinds = Counter((row["model"], row["note"]) for row in results)
+    assert len(kinds) == 6, f"each model, both caveats and no fit should all come up: {kinds}"
 
 
 main()
