@@ -19,6 +19,17 @@ spec fn is_best(chosen: Fit, candidates: [Fit]) -> Bool {
   }
 }
 
+spec fn follows_the_rules(outcome: Outcome, distinct_years: Int) -> Bool {
+  match outcome {
+    :too_few_years => distinct_years < 4
+    :broke_down(model, _) => distinct_years >= model.parameter_count + 2
+    :fitted(chosen, candidates) => is_best(chosen, candidates) and every model: Model {
+      candidates.any(candidate => candidate.model == model)
+        == (distinct_years >= model.parameter_count + 2)
+    }
+  }
+}
+
 // Of two with the same AICc and the same parameter count, it keeps the earlier.
 fn choose(candidates: [Fit]) -> Fit? {
   claim (result is none) == candidates.is_empty()
@@ -30,17 +41,7 @@ fn choose(candidates: [Fit]) -> Fit? {
 // If one model breaks down, none is chosen, since that one might have been the best.
 fn compare_models(record: [Vintage]) -> Outcome {
   proved require vintages.is_chronological(record)
-  claim (result is :too_few_years) == (record.size < 4)
-  claim if result is :fitted(chosen, candidates) { is_best(chosen, candidates) }
-  claim if result is :fitted(_, candidates) {
-    every model: Model {
-      candidates.any(candidate => candidate.model == model)
-        == (record.size >= model.parameter_count + 2)
-    }
-  }
-
-  // Nobody is told that a retreat is speeding up or leveling off on the strength of four photos.
-  claim if result is :fitted(chosen, _) and record.size < 5 { chosen.model == :linear }
+  claim follows_the_rules(result, record.size)
 
   var candidates = List<Fit>()
   for model in Model.all {
@@ -54,6 +55,18 @@ fn compare_models(record: [Vintage]) -> Outcome {
 
 // Takes a transect's entries in any order, with or without repeated years.
 pub fn analyze(entries: [Vintage]) -> Analysis {
+  // The record has each of the entries' years once, so its size is the count of distinct years.
+  claim vintages.is_chronological(result.record)
+  claim every entry in entries { vintages.has_year(result.record, entry.year) }
+  claim every vintage in result.record { vintages.has_year(entries, vintage.year) }
+  claim follows_the_rules(result.outcome, result.record.size)
+
+  // Nobody is given a rate from three photos, or told of a curve on the strength of four.
+  claim if result.record.size < 4 { result.outcome is :too_few_years }
+  claim if result.outcome is :fitted(chosen, _) and result.record.size < 5 {
+    chosen.model == :linear
+  }
+
   record = vintages.merge(entries)
   outcome = compare_models(record)
   Analysis { record, outcome }

@@ -33,15 +33,18 @@ pub fn read_rows(text: Str) -> List<Row> {
   rows
 }
 
+fn Row.entry(self) -> Vintage {
+  Vintage { year: @year, position: @position, uncertainty: @uncertainty }
+}
+
 // The transects are in the order of their first rows.
 pub fn by_transect(rows: [Row]) -> Map<Text, List<Vintage>> {
   claim every row in rows { result.has(row.transect) }
-
-  var transects = Map<Text, List<Vintage>>()
-  for row in rows {
-    entry = Vintage { year: row.year, position: row.position, uncertainty: row.uncertainty }
-    transects.get_or_insert(row.transect, []).push(entry)
+  claim every name, entries in result {
+    identical(entries, rows.filter(row => row.transect == name).map(row => row.entry()))
   }
 
+  var transects = Map<Text, List<Vintage>>()
+  for row in rows { transects.get_or_insert(row.transect, []).push(row.entry()) }
   transects
 }
