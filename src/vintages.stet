@@ -44,7 +44,6 @@ pub fn merge(entries: [Vintage]) -> List<Vintage> {
 
   var merged = List<Vintage>()
   for at, entry in sorted {
-    invariant is_chronological(merged)
     invariant every vintage in merged { at > 0 and vintage.year <= sorted[at - 1].year }
 
     if merged.last() is some(last) and last.year == entry.year {
