@@ -24,3 +24,18 @@
 ## Other rules
 - A saturating curve has to beat the straight line and the jump by more than rounding, which is
   1e-10 of 1 + chi-square. Otherwise that limit is its fit.
+- A saturating model whose best fit is the straight line still gets an AICc, with three parameters.
+- AICc values are rounded to the six places that are printed before they're compared, so that
+  rounding errors can't decide a tie.
+- If a model that qualifies can't be fitted, the transect gets no model at all, since that one might
+  have been the best.
+- A fit fails, with a note, if the arithmetic overflows or Gauss-Newton doesn't converge. It also
+  fails if a position is over 1e12 times the smallest uncertainty away from the first position, or
+  the years span over 1e12, since too few digits would be left.
+- A saturating fit gets a warning in `note` if its latest rate has no standard error, or one that's
+  at least as large as the rate.
+- One bad or empty cell refuses the whole file, with its line and column. Rows that are wholly blank
+  are skipped.
+- Spaces around a cell are dropped, and headings may be in any case. Transects' names are
+  case-sensitive, and are printed as they came, with no marks against spreadsheet formulas.
+- Transects are printed in the order of their first rows.
