@@ -1,4 +1,3 @@
-import arrays
 import extra/dual { Dual }
 
 fn with_bend<T: Elementary>(bend: T) -> Parameters<T> {
@@ -27,9 +26,9 @@ test "the final slope and curvature are the position's derivatives" {
   model = each(Model.all)
   parameters = with_bend(each(0.0, 9e-6, 2e-5, 0.5, 7.0))
   step = 1e-4
-  [before, at_end, after] =
-    arrays.map([-step, 0.0, step], offset => { model.position(parameters, 1.0 + offset) })
-
+  before = model.position(parameters, 1.0 - step)
+  at_end = model.position(parameters, 1.0)
+  after = model.position(parameters, 1.0 + step)
   expect model.final_slope(parameters).is_near((after - before) / (2.0 * step), 1e-6)
   expect model.final_curvature(parameters)
     .is_near((after - 2.0 * at_end + before) / (step * step), 1e-5)
