@@ -35,7 +35,8 @@
 - A saturating fit gets a warning in `note` if its latest rate has no standard error, or one that's
   at least as large as the rate.
 - One bad or empty cell refuses the whole file, with its line and column. Rows that are wholly blank
-  are skipped.
+  are skipped, however many cells they have, and even above the header. Any other row has to have as
+  many cells as the header.
 - Spaces around a cell are dropped, and headings may be in any case. Transects' names are
   case-sensitive, and are printed as they came, with no marks against spreadsheet formulas.
 - Transects are printed in the order of their first rows.

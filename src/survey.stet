@@ -15,8 +15,29 @@ MissingColumn is Shown {
   fn text(self) -> LogLine { "the header has no column called {@name}" }
 }
 
+// Turns each row of blank cells into empty lines, so that later rows keep their line numbers. A
+// named reader skips those, but would take a blank row for the header, or refuse it for its length.
+fn clear_blank_rows(text: Str) -> Text {
+  var reader = csv.reader(text, ','), blank_lines = Set<Int>()
+  while reader.next() {
+    if not reader.row.all(cell => cell.is_blank()) { continue }
+    quoted_breaks = reader.row.sum(cell => cell.count("\n"))
+    for line in reader.line..=reader.line + quoted_breaks { blank_lines.add(line) }
+  }
+
+  var cleared = "", line_number = 0
+  for line in text.split('\n') {
+    line_number += 1
+    if not blank_lines.has(line_number) { cleared.add(line) }
+    cleared.push('\n')
+  }
+
+  cleared
+}
+
 pub fn read_rows(text: Str) -> List<Row> {
-  var reader = csv.named_reader(text, ','), rows = List<Row>()
+  cleared = clear_blank_rows(text)
+  var reader = csv.named_reader(cleared, ','), rows = List<Row>()
   reader.rename_columns(name => name.trim().lower_ascii())
 
   // Decoding would only notice this if the file had a row.
@@ -25,8 +46,6 @@ pub fn read_rows(text: Str) -> List<Row> {
   }
 
   while reader.next() {
-    // A spreadsheet saves an empty row as a line of commas.
-    if reader.row.all(cell => cell.is_blank()) { continue }
     rows.push(reader.decode<Row>(csv.RecordOptions { trim_cells: true }))
   }
 

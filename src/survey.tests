@@ -54,3 +54,46 @@ test "a decimal comma doesn't shift the cells" {
     kind: :wrong_cell_count,
   }
 }
+
+table Blank     | text: Str {
+  empty         | ""
+  spaces        | "  "
+  tab           | "\t"
+  no_break      | "\u{a0}"
+  few_commas    | ",,"
+  enough_commas | " , ,, "
+  many_commas   | ",,,,,,"
+  quoted        | "\"\",\" \""
+  two_lines     | "\"\n\","
+}
+
+test "a blank row is skipped, wherever it is and however many cells it has" {
+  lines: List<Text> = [header.trim(), "a,1990,1,5", "b,1991,2,5"]
+  at = each(0..=lines.size)
+  blank = Text(each(Blank.all).text)
+  ending = each("\n", "\r\n")
+  text =
+    each("", "\u{feff}") + (lines[..at] + [blank] + lines[at..]).join(ending) + each("", ending)
+  expect read_rows(text) == [
+    Row { transect: "a", year: 1990, position: 1.0, uncertainty: 5.0 },
+    Row { transect: "b", year: 1991, position: 2.0, uncertainty: 5.0 },
+  ]
+}
+
+test "blank rows still count in a message's line number" (above: List<Blank>, below: List<Blank>) {
+  start = above.map(blank => "{blank.text}\n").join("")
+    + header
+    + below.map(blank => "{blank.text}\n").join("")
+  expect read_rows(start + "a,1990,1,0\n") fails csv.RecordError(e)
+    and e.line == start.count("\n") + 1
+}
+
+test "a line that looks blank is kept if it's inside a quoted cell" {
+  expect read_rows(header + "\"a\n,,\n  \nb\",1990,1,5\n,,\n").map(row => row.transect)
+    == ["a\n,,\n  \nb"]
+}
+
+test "a row of the wrong length is refused if it has anything in it" {
+  row = each("a", ",,1", "a,1990,1", ",,,,x", "a,1990,1,5,")
+  expect read_rows("{header},,\n{row}\n") fails csv.ParseError { line: 3, kind: :wrong_cell_count }
+}
