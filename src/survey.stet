@@ -3,7 +3,7 @@ import csv
 import ./fits { Finite }
 import ./vintages { Uncertainty, Vintage }
 
-type Name = Text where not it.is_empty(), "can't be blank"
+type Name = Text where not it.is_blank(), "can't be blank"
 
 pub data Row { transect: Name, year: Int, position: Finite, uncertainty: Uncertainty }
 

@@ -31,6 +31,8 @@ test "a missing column is refused, even with no rows" {
 test "a bad cell is refused, with its line and column" {
   (row, column) = each(
     (" ,1990,1,1", "transect"),
+    ("\u{a0},1990,1,1", "transect"),
+    ("\"\n\",1990,1,1", "transect"),
     ("a,1990.5,1,1", "year"),
     ("a,,1,1", "year"),
     ("a,99999999999999999999,1,1", "year"),
