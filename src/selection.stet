@@ -11,11 +11,16 @@ pub type Outcome =
 
 pub data Analysis { record: List<Vintage>, outcome: Outcome }
 
-// The spec's rule for the winner.
+// The spec gives a tie to the model with fewer parameters, and NOTES.md settles the two curves'.
+spec fn wins_a_tie(model: Model, other: Model) -> Bool {
+  model.parameter_count < other.parameter_count or (model == :accelerating and other == :saturating)
+}
+
 spec fn is_best(chosen: Fit, candidates: [Fit]) -> Bool {
   (any candidate in candidates { identical(candidate, chosen) }) and every other in candidates {
     chosen.aicc < other.aicc
-      or (chosen.aicc == other.aicc and chosen.model.parameter_count <= other.model.parameter_count)
+      or (chosen.aicc == other.aicc
+        and (chosen.model == other.model or wins_a_tie(chosen.model, other.model)))
   }
 }
 
@@ -30,12 +35,12 @@ spec fn follows_the_rules(outcome: Outcome, distinct_years: Int) -> Bool {
   }
 }
 
-// Of two with the same AICc and the same parameter count, it keeps the earlier.
+// A tie goes to the model that's declared first, whatever order the candidates are in.
 fn choose(candidates: [Fit]) -> Fit? {
   claim (result is none) == candidates.is_empty()
   claim if result is some(chosen) { is_best(chosen, candidates) }
 
-  candidates.min_by(candidate => (F64(candidate.aicc), candidate.model.parameter_count))
+  candidates.min_by(candidate => (F64(candidate.aicc), Int(candidate.model)))
 }
 
 // If one model breaks down, none is chosen, since that one might have been the best.

@@ -55,11 +55,35 @@ fn scored(model: Model, aicc: Finite) -> Fit {
   }
 }
 
-test "a tie between the two curves goes to the accelerating one" {
-  expect choose(Model.all.map(model => scored(model, 9.0)))?.model == :linear
-  expect choose(
-    Model.all.map(model => scored(model, if model == :linear { 9.5 } else { 9.0 }))
-  )?.model == :accelerating
+test "a tie goes to the line and then to the accelerating curve, in any order" {
+  var models = copy Model.all
+  models.swap(0, each(0..3))
+  models.swap(1, each(1..3))
+  expect choose(models.map(model => scored(model, 9.0)))?.model == :linear
+  expect choose(models.map(model => scored(model, if model == :linear { 9.5 } else { 9.0 })))?.model
+    == :accelerating
+}
+
+test "a tie between the two curves on real data goes to the accelerating one" {
+  parabola = [100.0, 64.0, 36.0, 16.0, 4.0, 0.0]
+  halving = [100.0, 50.0, 25.0, 12.5, 6.25, 3.125]
+
+  // Each curve wins on its own shape, so some blend of the two shapes is a tie.
+  var low = 0.0, high = 1.0
+  for _ in 0..60 {
+    share = (low + high) / 2.0
+    blend = decades(List.filled_by(6, at => parabola[at] + share * (halving[at] - parabola[at])))
+    :fitted(chosen, [_, accelerating, saturating]) =
+      analyze(blend).outcome else panic("all three models qualify")
+    if accelerating.aicc == saturating.aicc {
+      expect chosen.model == :accelerating
+      return
+    }
+
+    if accelerating.aicc < saturating.aicc { low = share } else { high = share }
+  }
+
+  panic("no tie was found")
 }
 
 test "a breakdown leaves the transect without a model" {
