@@ -35,10 +35,19 @@ fn finite(value: F64) -> Finite { Finite.of(value) else fail Breakdown.out_of_ra
 fn aicc(model: Model, chi_square: F64, distinct_years: Size) -> F64 {
   proved require qualifies(model, distinct_years)
 
-  k = F64(model.parameter_count)
-  (chi_square + 2.0 * k + 2.0 * k * (k + 1.0) / (F64(distinct_years) - k - 1.0)).round_to(
-    aicc_places
-  )
+  k = model.parameter_count
+  correction = F64(2 * k * (k + 1)) / F64(distinct_years - k - 1)
+  (chi_square + F64(2 * k) + correction).round_to(aicc_places)
+}
+
+// README.md's formula, worked out by hand for two parameters and for three.
+pub spec fn has_right_aicc(fit: Fit, distinct_years: Size) -> Bool {
+  unrounded = match fit.model {
+    :linear => fit.chi_square + 4.0 + 12.0 / F64(distinct_years - 3)
+    :accelerating | :saturating => fit.chi_square + 6.0 + 24.0 / F64(distinct_years - 4)
+  }
+
+  fit.aicc == unrounded.round_to(6)
 }
 
 fn years_between(from: Vintage, to: Vintage) -> F64 { F64(i128(to.year) - i128(from.year)) }
@@ -91,7 +100,9 @@ fn estimate(system: System, quantity: Dual<F64, 3>, is_measured: Bool) -> Estima
 pub fn fit(model: Model, record: [Vintage]) -> Fit {
   // Together, these say that the record has enough distinct years.
   proved require vintages.is_chronological(record), record.size >= model.parameter_count + 2
-  claim if succeeds { result.model == model }
+  claim if succeeds {
+    result.model == model and has_right_aicc(result, record.size)
+  }
 
   span = years_between(record[0], record[record.size - 1])
   points = points_of(record, span)

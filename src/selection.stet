@@ -24,14 +24,30 @@ spec fn is_best(chosen: Fit, candidates: [Fit]) -> Bool {
   }
 }
 
-spec fn follows_the_rules(outcome: Outcome, distinct_years: Int) -> Bool {
-  match outcome {
-    :too_few_years => distinct_years < 4
-    :broke_down(model, _) => distinct_years >= model.parameter_count + 2
-    :fitted(chosen, candidates) => is_best(chosen, candidates) and every model: Model {
-      candidates.any(candidate => candidate.model == model)
-        == (distinct_years >= model.parameter_count + 2)
+spec fn has_years_for(model: Model, record: [Vintage]) -> Bool {
+  vintages.is_chronological(record) and record.size >= model.parameter_count + 2
+}
+
+// Each model that qualifies is there, as its own fit to this record, and no other is.
+spec fn are_candidates(candidates: [Fit], record: [Vintage]) -> Bool {
+  (every model: Model {
+    candidates.count(candidate => candidate.model == model) == Int(has_years_for(model, record))
+  })
+    and every candidate in candidates {
+      has_years_for(candidate.model, record)
+        and fits.fit(candidate.model, record) returns fitted
+        and identical(candidate, fitted)
+        and fits.has_right_aicc(candidate, record.size)
     }
+}
+
+spec fn follows_the_rules(outcome: Outcome, record: [Vintage]) -> Bool {
+  match outcome {
+    :too_few_years => record.size < 4
+    :broke_down(model, reason) =>
+      has_years_for(model, record) and fits.fit(model, record) fails failure and failure == reason
+    :fitted(chosen, candidates) =>
+      are_candidates(candidates, record) and is_best(chosen, candidates)
   }
 }
 
@@ -46,7 +62,7 @@ fn choose(candidates: [Fit]) -> Fit? {
 // If one model breaks down, none is chosen, since that one might have been the best.
 fn compare_models(record: [Vintage]) -> Outcome {
   proved require vintages.is_chronological(record)
-  claim follows_the_rules(result, record.size)
+  claim follows_the_rules(result, record)
 
   var candidates = List<Fit>()
   for model in Model.all {
@@ -64,7 +80,7 @@ pub fn analyze(entries: [Vintage]) -> Analysis {
   claim vintages.is_chronological(result.record)
   claim every entry in entries { vintages.has_year(result.record, entry.year) }
   claim every vintage in result.record { vintages.has_year(entries, vintage.year) }
-  claim follows_the_rules(result.outcome, result.record.size)
+  claim follows_the_rules(result.outcome, result.record)
 
   // Nobody is given a rate from three photos, or told of a curve on the strength of four.
   claim if result.record.size < 4 { result.outcome is :too_few_years }
