@@ -1,3 +1,4 @@
+import random
 import ./fits { Estimate, Finite, Rates }
 
 fn entries(rows: [(Int, F64)]) -> List<Vintage> {
@@ -105,6 +106,37 @@ test "ordinary numbers never break down, and a curve only wins by fitting better
   if outcome is :fitted(chosen, candidates) and chosen.model != :linear {
     expect chosen.chi_square < candidates[0].chi_square - 2.0
   }
+}
+
+type Shape = still | steady | speeding_up | leveling | jump | swinging
+
+// Random numbers seldom lie on a curve, and it's near a perfect fit that rounding decides a step.
+test "no shape of shoreline breaks down, whether it's exact, noisy or far off its uncertainties" (
+  shape: Shape,
+  seed: Int,
+) {
+  var rng = random.new(seed), year = 1800, transect = List<Vintage>()
+  noise = each(0.0, 1.0, 100.0)
+  size = 10.0.pow(5.0 * rng.float() - 2.0)
+  decay = 10.0.pow(6.0 * rng.float() - 5.0)
+  for _ in 0..rng.between(5, 20) {
+    age = F64(year - 1800)
+    share = match shape {
+      :still => 0.0
+      :steady => age / 100.0
+      :speeding_up => (age / 100.0).powi(2)
+      :leveling => -(-decay * age).expm1()
+      :jump => min(age, 1.0)
+      :swinging => age.sin()
+    }
+
+    uncertainty = 10.0.pow(4.0 * rng.float() - 2.0)
+    position = 5e6 - size * share + noise * uncertainty * rng.normal()
+    transect.push(Vintage { year, position, uncertainty })
+    year += rng.between(1, 1 + rng.below(60))
+  }
+
+  expect analyze(transect).outcome is :fitted(_, [_, _, _])
 }
 
 test "no numbers at all make it panic or hang" (transect: List<Vintage>) { _ = analyze(transect) }
