@@ -24,6 +24,16 @@ fn read_rows(file: cli.FileOrDash?) -> List<survey.Row> {
 
 fn analyze_all(rows: [survey.Row]) -> List<Transect> {
   claim every row in rows { result.count(transect => transect.name == row.transect) == 1 }
+  claim every transect in result {
+    any row in rows { row.transect == transect.name }
+  }
+
+  claim result.map(transect => transect.name) == survey.names_in(rows)
+  claim every transect in result {
+    own = survey.entries_named(rows, transect.name)
+    identical(transect.analysis, selection.analyze(own))
+      and selection.is_analysis_of(transect.analysis, own)
+  }
 
   survey.by_transect(rows)
     .map((name, entries) => { Transect { name, analysis: selection.analyze(entries) } })

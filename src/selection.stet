@@ -74,13 +74,18 @@ fn compare_models(record: [Vintage]) -> Outcome {
   :fitted(chosen, candidates)
 }
 
+// The record has each of the entries' years once, so its size is the count of distinct years.
+pub spec fn is_analysis_of(analysis: Analysis, entries: [Vintage]) -> Bool {
+  vintages.is_chronological(analysis.record)
+    and (every entry in entries { vintages.has_year(analysis.record, entry.year) })
+    and (every vintage in analysis.record { vintages.has_year(entries, vintage.year) })
+    and follows_the_rules(analysis.outcome, analysis.record)
+}
+
 // Takes a transect's entries in any order, with or without repeated years.
 pub fn analyze(entries: [Vintage]) -> Analysis {
-  // The record has each of the entries' years once, so its size is the count of distinct years.
-  claim vintages.is_chronological(result.record)
-  claim every entry in entries { vintages.has_year(result.record, entry.year) }
-  claim every vintage in result.record { vintages.has_year(entries, vintage.year) }
-  claim follows_the_rules(result.outcome, result.record)
+  claim is_analysis_of(result, entries)
+  claim identical(result.record, vintages.merge(entries))
 
   // Nobody is given a rate from three photos, or told of a curve on the strength of four.
   claim if result.record.size < 4 { result.outcome is :too_few_years }

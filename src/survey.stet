@@ -56,12 +56,27 @@ fn Row.entry(self) -> Vintage {
   Vintage { year: @year, position: @position, uncertainty: @uncertainty }
 }
 
-// The transects are in the order of their first rows.
+pub spec fn entries_named(rows: [Row], name: Str) -> [Vintage] {
+  rows
+    .filter(row => row.transect == name)
+    .map(row => Vintage { year: row.year, position: row.position, uncertainty: row.uncertainty })
+}
+
+// Each name in the rows once, in the order of its first row.
+pub spec fn names_in(rows: [Row]) -> [Text] {
+  last = rows.last() else return []
+  earlier = names_in(rows[..rows.size - 1])
+  if earlier.has(last.transect) { earlier } else { earlier + [last.transect] }
+}
+
 pub fn by_transect(rows: [Row]) -> Map<Text, List<Vintage>> {
   claim every row in rows { result.has(row.transect) }
-  claim every name, entries in result {
-    identical(entries, rows.filter(row => row.transect == name).map(row => row.entry()))
+  claim every name, _ in result {
+    any row in rows { row.transect == name }
   }
+
+  claim every name, entries in result { identical(entries, entries_named(rows, name)) }
+  claim result.keys() == names_in(rows)
 
   var transects = Map<Text, List<Vintage>>()
   for row in rows { transects.get_or_insert(row.transect, []).push(row.entry()) }
