@@ -1,31 +1,59 @@
 // Writes the results as CSV, with a row for each transect.
 import csv
-import ./fits { Estimate, Fit }
+import ./fits { Estimate, Fit, Rates }
+import ./models { Model }
 import ./selection { Analysis }
+import ./vintages { Vintage }
 
 // Each cell is empty unless it applies to the transect.
 data Row {
   transect: Text,
-  vintages: Size,
-  first_year: Int?,
-  last_year: Int?,
+  vintages: Text,
+  first_year: Text,
+  last_year: Text,
   model: Text = "none",
-  mean_rate: Text? = none,
-  mean_rate_se: Text? = none,
-  latest_rate: Text? = none,
-  latest_rate_se: Text? = none,
-  acceleration: Text? = none,
-  acceleration_se: Text? = none,
-  chi_square: Text? = none,
-  linear_rate: Text? = none,
-  linear_rate_se: Text? = none,
-  aicc_linear: Text? = none,
-  aicc_accelerating: Text? = none,
-  aicc_saturating: Text? = none,
-  note: Text? = none,
+  mean_rate: Text = "",
+  mean_rate_se: Text = "",
+  latest_rate: Text = "",
+  latest_rate_se: Text = "",
+  acceleration: Text = "",
+  acceleration_se: Text = "",
+  chi_square: Text = "",
+  linear_rate: Text = "",
+  linear_rate_se: Text = "",
+  aicc_linear: Text = "",
+  aicc_accelerating: Text = "",
+  aicc_saturating: Text = "",
+  note: Text = "",
 }
 
 Row is csv.Csv
+
+const headings: List<Text> = csv.column_names<Row>()
+
+// The csv library's `write_record` would do this, but it claims nothing about what it writes.
+fn Row.in_order(take self) -> List<Text> {
+  [
+    take @transect,
+    take @vintages,
+    take @first_year,
+    take @last_year,
+    take @model,
+    take @mean_rate,
+    take @mean_rate_se,
+    take @latest_rate,
+    take @latest_rate_se,
+    take @acceleration,
+    take @acceleration_se,
+    take @chi_square,
+    take @linear_rate,
+    take @linear_rate_se,
+    take @aicc_linear,
+    take @aicc_accelerating,
+    take @aicc_saturating,
+    take @note,
+  ]
+}
 
 pub data Transect { name: Text, analysis: Analysis }
 
@@ -35,8 +63,8 @@ fn number(value: F64) -> Text {
   if text.to_float() == 0.0 { text.trim_prefix("-") } else { text }
 }
 
-fn cells(estimate: Estimate) -> (Text?, Text?) {
-  (number(estimate.value), estimate.standard_error.map(error => number(error)))
+fn cells(estimate: Estimate) -> (Text, Text) {
+  (number(estimate.value), if estimate.standard_error is some(error) { number(error) } else { "" })
 }
 
 // A saturating curve's latest rate falls exponentially with its bend, and so does that rate's
@@ -60,28 +88,36 @@ fn Row.add_chosen(edit self, chosen: Fit) {
   (@latest_rate, @latest_rate_se) = cells(chosen.rates.latest)
   (@acceleration, @acceleration_se) = cells(chosen.rates.acceleration)
   @chi_square = number(chosen.chi_square)
-  @note = caveat(chosen)
+  @note = caveat(chosen) else ""
 }
 
-fn Row.add_candidate(edit self, candidate: Fit) {
-  aicc = number(candidate.aicc)
-  match candidate.model {
-    :linear => {
-      @aicc_linear = aicc
-      (@linear_rate, @linear_rate_se) = cells(candidate.rates.mean)
-    }
-    :accelerating => @aicc_accelerating = aicc
-    :saturating => @aicc_saturating = aicc
+fn aicc_cell(candidates: [Fit], model: Model) -> Text {
+  claim shows_aicc(result, model, candidates)
+
+  if candidates.first_where(fit => fit.model == model) is some(fit) { number(fit.aicc) } else { "" }
+}
+
+fn Row.add_candidates(edit self, candidates: [Fit]) {
+  @aicc_linear = aicc_cell(candidates, :linear)
+  @aicc_accelerating = aicc_cell(candidates, :accelerating)
+  @aicc_saturating = aicc_cell(candidates, :saturating)
+  if candidates.first_where(fit => fit.model == :linear) is some(line) {
+    (@linear_rate, @linear_rate_se) = cells(line.rates.mean)
   }
 }
 
-fn row_of(transect: Transect) -> Row {
+fn row_of(transect: Transect) -> List<Text> {
+  claim shows(result, transect) by {
+    prove if transect.analysis.outcome is :fitted(chosen, _) { shows_chosen(result, chosen) }
+    prove if transect.analysis.outcome is :fitted(_, all) { shows_candidates(result, all) }
+  }
+
   record = transect.analysis.record
   var row = Row {
     transect: transect.name,
-    vintages: record.size,
-    first_year: record.first()?.year,
-    last_year: record.last()?.year,
+    vintages: "{record.size}",
+    first_year: if record.first() is some(first) { "{first.year}" } else { "" },
+    last_year: if record.last() is some(last) { "{last.year}" } else { "" },
   }
 
   match transect.analysis.outcome {
@@ -89,20 +125,82 @@ fn row_of(transect: Transect) -> Row {
     :broke_down(model, reason) => row.note = "the {model.name} fit failed: {reason.message}"
     :fitted(chosen, candidates) => {
       row.add_chosen(chosen)
-      for candidate in candidates { row.add_candidate(candidate) }
+      row.add_candidates(candidates)
     }
   }
 
-  row
+  row.in_order()
 }
 
 pub fn to_csv(transects: [Transect]) -> Text {
   // Names are left exactly as they came, so that a GIS can join on them.
   var writer = csv.Writer.for_programs(',', line_ending: :lf)
-  writer.write_header<Row>()
-  for transect in transects {
-    writer.write_record(row_of(transect)) catch _ { panic("a Row fits its own header") }
-  }
-
+  writer.write_row(headings)
+  for transect in transects { writer.write_row(row_of(transect)) }
   writer.take_text()
+}
+
+// The cell that a reader finds under this heading.
+spec fn under(row: [Text], heading: Str) -> Text? { row.get(try headings.find(heading)) }
+
+spec fn shows_record(row: [Text], record: [Vintage]) -> Bool {
+  under(row, "vintages") == "{record.size}"
+    and (record.is_empty()
+      or (under(row, "first_year") == "{record[0].year}"
+        and under(row, "last_year") == "{record[record.size - 1].year}"))
+}
+
+spec fn shows_estimate(value: Text?, error: Text?, estimate: Estimate) -> Bool {
+  value == number(estimate.value) and match estimate.standard_error {
+    some(measured) => error == number(measured)
+    none => error == ""
+  }
+}
+
+spec fn shows_chosen(row: [Text], chosen: Fit) -> Bool {
+  Rates { mean, latest, acceleration } = chosen.rates
+  is_unsure = not (latest.standard_error is some(error) and error < latest.value.abs())
+  under(row, "model") == chosen.model.name
+    and shows_estimate(under(row, "mean_rate"), under(row, "mean_rate_se"), mean)
+    and shows_estimate(under(row, "latest_rate"), under(row, "latest_rate_se"), latest)
+    and shows_estimate(under(row, "acceleration"), under(row, "acceleration_se"), acceleration)
+    and under(row, "chi_square") == number(chosen.chi_square)
+    and (under(row, "note") != "") == (chosen.model == :saturating and is_unsure)
+}
+
+spec fn shows_aicc(cell: Text?, model: Model, candidates: [Fit]) -> Bool {
+  if not candidates.any(fit => fit.model == model) { return cell == "" }
+  any fit in candidates { fit.model == model and cell == number(fit.aicc) }
+}
+
+spec fn shows_linear_rate(value: Text?, error: Text?, candidates: [Fit]) -> Bool {
+  if not candidates.any(fit => fit.model == :linear) { return value == "" and error == "" }
+  any fit in candidates {
+    fit.model == :linear and shows_estimate(value, error, fit.rates.mean)
+  }
+}
+
+spec fn shows_candidates(row: [Text], candidates: [Fit]) -> Bool {
+  shows_aicc(under(row, "aicc_linear"), :linear, candidates)
+    and shows_aicc(under(row, "aicc_accelerating"), :accelerating, candidates)
+    and shows_aicc(under(row, "aicc_saturating"), :saturating, candidates)
+    and shows_linear_rate(under(row, "linear_rate"), under(row, "linear_rate_se"), candidates)
+}
+
+// This lists the columns that may be filled, so that it also covers any that's added later.
+spec fn shows_no_fit(row: [Text]) -> Bool {
+  under(row, "model") == "none" and under(row, "note") != "" and every at, heading in headings {
+    heading is "transect" | "vintages" | "first_year" | "last_year" | "model" | "note"
+      or row.get(at) == ""
+  }
+}
+
+spec fn shows(row: [Text], transect: Transect) -> Bool {
+  row.size == headings.size
+    and under(row, "transect") == transect.name
+    and shows_record(row, transect.analysis.record)
+    and match transect.analysis.outcome {
+      :fitted(chosen, candidates) => shows_chosen(row, chosen) and shows_candidates(row, candidates)
+      :too_few_years | :broke_down(_, _) => shows_no_fit(row)
+    }
 }
