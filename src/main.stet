@@ -43,9 +43,24 @@ fn complain(exit_code: u8, message: Str) -> u8 {
   io.report(exit_code, "retreat-fit: {system.unquoted_line(message)}")
 }
 
-fn main() -> u8 {
-  options = cli.read<Options>("retreat-fit") catch e { return cli.report(e) }
-  rows = read_rows(options.file) catch e { return complain(2, "{e}") }
+// Returns the exit code.
+fn print_report(file: cli.FileOrDash?) -> u8 {
+  claim result <= 3
+  claim (result == 2) == (read_rows failed _)
+  claim if result == 2 { io.printed() == "" }
+  claim if result <= 1 {
+    any read_rows(_) returned rows {
+      any analyze_all(given) returned transects {
+        identical(given, rows)
+          and io.printed() is some(output)
+          and report.is_report_of(output, transects)
+          and (result == 1)
+            == transects.any(transect => transect.analysis.outcome is :broke_down(_, _))
+      }
+    }
+  }
+
+  rows = read_rows(file) catch e { return complain(2, "{e}") }
   transects = analyze_all(rows)
   io.with_stdout(add => add(report.to_csv(transects))) catch e {
     return complain(3, "the output is incomplete: {e}")
@@ -54,4 +69,9 @@ fn main() -> u8 {
   failures = transects.count(transect => transect.analysis.outcome is :broke_down(_, _))
   if failures == 0 { return 0 }
   complain(1, "the fit failed for {failures} of the transects: see the note column")
+}
+
+fn main() -> u8 {
+  options = cli.read<Options>("retreat-fit") catch e { return cli.report(e) }
+  print_report(options.file)
 }

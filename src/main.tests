@@ -101,6 +101,13 @@ test "bad input exits with 2, and prints no rates" with scenarios {
   })
 }
 
+test "a second file is refused, and not ignored" with scenarios {
+  with_tool(() => {
+    expect run_command("in.csv in.csv")
+      == refusal("too many arguments for [FILE]: expected at most 1 (see --help)")
+  })
+}
+
 type Name = north | south
 type SampleYear = Int where 2000 <= it <= 2009
 data Sample { name: Name, year: SampleYear, position: i16, uncertainty: u8 }

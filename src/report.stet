@@ -133,10 +133,25 @@ fn row_of(transect: Transect) -> List<Text> {
 }
 
 pub fn to_csv(transects: [Transect]) -> Text {
+  claim is_report_of(result, transects)
+
   // Names are left exactly as they came, so that a GIS can join on them.
   var writer = csv.Writer.for_programs(',', line_ending: :lf)
   writer.write_row(headings)
-  for transect in transects { writer.write_row(row_of(transect)) }
+  spec var table = Table { rows: [headings] }
+  proof csv.written_table_grows(writer.pending_text(), "", table.rows, 0, writer)
+  for at, transect in transects {
+    invariant not writer.escapes_formulas() and writer.separator_byte() == ','
+    invariant is_table_of(table, writer.pending_text(), transects[..at])
+
+    spec before = writer.pending_text()
+    row = row_of(transect)
+    writer.write_row(row)
+    spec table = Table { rows: table.rows + [row] }
+    proof csv.written_table_grows(writer.pending_text(), before, table.rows, at + 1, writer)
+  }
+
+  prove is_table_of(table, writer.pending_text(), transects)
   writer.take_text()
 }
 
@@ -196,6 +211,7 @@ spec fn shows_no_fit(row: [Text]) -> Bool {
 }
 
 spec fn shows(row: [Text], transect: Transect) -> Bool {
+  opaque
   row.size == headings.size
     and under(row, "transect") == transect.name
     and shows_record(row, transect.analysis.record)
@@ -203,4 +219,18 @@ spec fn shows(row: [Text], transect: Transect) -> Bool {
       :fitted(chosen, candidates) => shows_chosen(row, chosen) and shows_candidates(row, candidates)
       :too_few_years | :broke_down(_, _) => shows_no_fit(row)
     }
+}
+
+spec data Table { rows: List<List<Text>> }
+
+// Read as CSV, the text is this table, which is the headings and then a row for each transect.
+spec fn is_table_of(table: Table, text: [u8], transects: [Transect]) -> Bool {
+  csv.is_written_table(text, table.rows, ',', false)
+    and table.rows.size == transects.size + 1
+    and table.rows[0] == headings
+    and every at, transect in transects { shows(table.rows[at + 1], transect) }
+}
+
+pub spec fn is_report_of(text: [u8], transects: [Transect]) -> Bool {
+  any table: Table { is_table_of(table, text, transects) }
 }
