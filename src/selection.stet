@@ -97,3 +97,11 @@ pub fn analyze(entries: [Vintage]) -> Analysis {
   outcome = compare_models(record)
   Analysis { record, outcome }
 }
+
+// With main's `analyze_all`, this says that a result depends only on which rows the transect has.
+pub proof fn order_is_ignored(a: [Vintage], b: [Vintage]) {
+  require is_permutation(a, b)
+  claim if analyze(a) returns first and analyze(b) returns second { identical(first, second) }
+
+  vintages.order_is_ignored(a, b)
+}

@@ -31,16 +31,21 @@ pub spec fn is_chronological(vintages: [Vintage]) -> Bool {
   }
 }
 
-// Returns one vintage for each year that has an entry, oldest first.
-pub fn merge(entries: [Vintage]) -> List<Vintage> {
-  claim is_chronological(result)
-  claim every entry in entries { has_year(result, entry.year) }
-  claim every vintage in result { has_year(entries, vintage.year) }
+// Sorting on every field keeps even the rounding independent of the order of the entries.
+fn sort_key(entry: Vintage) -> (Int, u64, u64) {
+  (entry.year, entry.position.ordered_bits(), entry.uncertainty.ordered_bits())
+}
 
-  // Sorting on every field keeps even the rounding independent of the order of the entries.
-  sorted = entries.sorted_by(entry => {
-    (entry.year, entry.position.ordered_bits(), entry.uncertainty.ordered_bits())
-  })
+fn in_fixed_order(entries: [Vintage]) -> List<Vintage> { entries.sorted_by(sort_key) }
+
+fn merge_neighbors(sorted: [Vintage]) -> List<Vintage> {
+  proved require every later in 0..sorted.size {
+    every earlier in 0..later { sorted[earlier].year <= sorted[later].year }
+  }
+
+  claim is_chronological(result)
+  claim every entry in sorted { has_year(result, entry.year) }
+  claim every vintage in result { has_year(sorted, vintage.year) }
 
   var merged = List<Vintage>()
   for at, entry in sorted {
@@ -54,4 +59,33 @@ pub fn merge(entries: [Vintage]) -> List<Vintage> {
   }
 
   merged
+}
+
+// Returns one vintage for each year that has an entry, oldest first.
+pub fn merge(entries: [Vintage]) -> List<Vintage> {
+  claim is_chronological(result)
+  claim every entry in entries { has_year(result, entry.year) }
+  claim every vintage in result { has_year(entries, vintage.year) }
+
+  merge_neighbors(in_fixed_order(entries))
+}
+
+proof fn only_copies_tie(a: Vintage, b: Vintage) {
+  claim if sort_key(a) == sort_key(b) { identical(a, b) }
+}
+
+pub proof fn order_is_ignored(a: [Vintage], b: [Vintage]) {
+  require is_permutation(a, b)
+  claim identical(merge(a), merge(b))
+
+  first = in_fixed_order(a)
+  second = in_fixed_order(b)
+  prove is_permutation(first, second)
+  prove every i in 1..second.size {
+    sort_key(second[i - 1]) < sort_key(second[i]) or identical(second[i - 1], second[i])
+  } by {
+    only_copies_tie(second[i - 1], second[i])
+  }
+
+  permutation_sorted(first, second, (x, y) => sort_key(x) < sort_key(y))
 }
