@@ -88,3 +88,53 @@ test "numbers that an F64 can't resolve are a breakdown" {
   ancient[0].year = Int.min_value()
   expect fit(model, ancient) fails :out_of_range
 }
+
+test "a position may be up to 1e12 of the smallest uncertainty from the first, on either side" {
+  model = each(Model.all)
+  side = each(-1.0, 1.0)
+  farthest = each(1..5)
+  var record = decades([0.0; 5])
+  record[each(0..5)].uncertainty = 0.5
+  record[farthest].position = side * 5e11
+  expect fit(model, record) succeeds
+  record[farthest].position += side
+  expect fit(model, record) fails :out_of_range
+}
+
+test "the years may span up to 1e12" {
+  var record = decades([1.0, 2.0, 3.0, 4.0])
+  record[0].year = record[3].year - 1_000_000_000_000
+  expect fit(:linear, record) succeeds
+  record[0].year -= 1
+  expect fit(:linear, record) fails :out_of_range
+}
+
+test "a standard error that overflows is a breakdown" {
+  record = List.filled_by(5, at => Vintage { year: 2000 + at, position: 0.0, uncertainty: 1.7e308 })
+  expect fit(:accelerating, record) fails :out_of_range
+}
+
+data Sample { gap: u8, position: i16, uncertainty: u8 }
+
+test "a line through uneven years and uncertainties is the textbook regression" (
+  samples: [Sample; 6],
+) {
+  var record = List<Vintage>(), year = 1800
+  for sample in samples {
+    year += Int(sample.gap) + 1
+    uncertainty = (F64(sample.uncertainty) + 1.0) / 10.0
+    record.push(Vintage { year, position: F64(sample.position) / 10.0, uncertainty })
+  }
+
+  rows = record.map(vintage => (vintage.uncertainty.powi(-2), F64(vintage.year), vintage.position))
+  total = rows.sum(((w, _, _)) => w)
+  mean_x = rows.sum(((w, x, _)) => w * x) / total
+  mean_y = rows.sum(((w, _, y)) => w * y) / total
+  spread = rows.sum(((w, x, _)) => w * (x - mean_x).powi(2))
+  slope = rows.sum(((w, x, y)) => w * (x - mean_x) * (y - mean_y)) / spread
+  chi_square = rows.sum(((w, x, y)) => w * (y - mean_y - slope * (x - mean_x)).powi(2))
+
+  line = fit(:linear, record)
+  expect_estimate(line.rates.mean, slope, 1.0 / spread.sqrt())
+  expect line.chi_square.is_near(chi_square, 1e-9 * (1.0 + chi_square))
+}

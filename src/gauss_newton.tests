@@ -51,6 +51,13 @@ test "a shoreline that doesn't slow down gets the straight line, and never a neg
   expect solve_saturating(points) == solve_linear(points)
 }
 
+test "a curve has to beat the line by 1e-10, or the line is its fit" {
+  (bend, is_curved) = each((1e-6, false), (3e-6, false), (1e-5, true))
+  points = points_on(:saturating, Parameters { start: 0.0, change: -35.0, bend })
+  expect (solve_linear(points).chi_square > 1e-10) == is_curved
+  expect (solve_saturating(points).free == :all_three) == is_curved
+}
+
 test "a shoreline that overshoots its level at the second point gets the jump" {
   positions = [50.0, 19.0, 20.0, 21.0, 20.0]
   points = List.filled_by(5, at => {
