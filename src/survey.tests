@@ -99,3 +99,35 @@ test "a row of the wrong length is refused if it has anything in it" {
   row = each("a", ",,1", "a,1990,1", ",,,,x", "a,1990,1,5,")
   expect read_rows("{header},,\n{row}\n") fails csv.ParseError { line: 3, kind: :wrong_cell_count }
 }
+
+// Names that a reader might wrongly change, or take for one another.
+table SampleName | text: Name {
+  lower          | "a"
+  upper          | "A"
+  number         | "7"
+  padded_number  | "007"
+  formula        | "=1+1"
+  marked_formula | "'=1+1"
+  comment        | "#3"
+  heading        | "transect"
+  punctuated     | "Pier, \"north\"\nend"
+}
+
+data Sample { name: SampleName, year: Int, position: Finite, uncertainty: Uncertainty }
+
+// The proofs start from the rows that were read, so this is what ties those to the file.
+test "every row is read as it was written, even if it's an exact repeat" (samples: List<Sample>) {
+  var text = Text(header), expected = List<Row>()
+  for Sample { name, year, position, uncertainty } in samples + samples {
+    text.add("\"{name.text.replace("\"", "\"\"")}\",{year},{position},{uncertainty}\n")
+    expected.push(Row { transect: name.text, year, position, uncertainty })
+  }
+
+  expect read_rows(text) == expected
+}
+
+test "two columns with one heading are refused" {
+  expect read_rows(
+    "transect,year,position,uncertainty,{each("year", " Year")}\n"
+  ) fails csv.ParseError { line: 1, kind: :duplicate_column }
+}
