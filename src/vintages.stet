@@ -87,5 +87,6 @@ pub proof fn order_is_ignored(a: [Vintage], b: [Vintage]) {
     only_copies_tie(second[i - 1], second[i])
   }
 
+  // Since different entries never tie, they have only one sorted order.
   permutation_sorted(first, second, (x, y) => sort_key(x) < sort_key(y))
 }
