@@ -37,6 +37,9 @@
 - One bad or empty cell refuses the whole file, with its line and column. Rows that are wholly blank
   are skipped, however many cells they have, and even above the header. Any other row has to have as
   many cells as the header.
-- Spaces around a cell are dropped, and headings may be in any case. Transects' names are
-  case-sensitive, and are printed as they came, with no marks against spreadsheet formulas.
+- Spaces and tabs around a cell are dropped, and headings may be in any case. Other white space,
+  such as a no-break space, is kept in a name, but a cell with nothing else counts as blank.
+- Transects' names are case-sensitive, and are printed as they came, with no marks against
+  spreadsheet formulas.
+- A row that repeats another exactly counts as a second measurement.
 - Transects are printed in the order of their first rows.

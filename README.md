@@ -22,8 +22,9 @@ With no file, or with `-`, it reads standard input. The input is UTF-8 CSV:
     bluff,1955,207.9,5
 
 `year` is a whole number, `position` is the distance from the baseline, and `uncertainty` is one
-standard deviation, in the same unit. Rows and columns may be in any order, and other columns are
-ignored. A transect's entries of one year are merged, with weights of 1 / uncertainty².
+standard deviation, in the same unit. Rows and columns may be in any order. Other columns are
+ignored, but no heading may be repeated. A transect's entries of one year are merged, with weights
+of 1 / uncertainty².
 
 It exits with 0 if all went well, 1 if a transect's fit failed (the rest are still printed), 2 for
 bad input (no results are printed), and 3 if the output couldn't be written.
@@ -63,23 +64,37 @@ Before arguing from these numbers:
 
 ## What's proved, and what's tested
 
-Proved, for every run that returns:
-- Each transect in the rows that were read gets exactly one result, and grouping gives it its own
-  rows and no others.
-- Merging leaves exactly one vintage for each year that has an entry.
+Proved, from the rows that were read to the text that's printed, for every run that returns:
+- The output is the headings, and then one row for each transect, in the order of their first rows.
+  None is lost, repeated, renamed or made up.
+- A transect's result comes from its own rows alone, and is the same whatever order they're in.
+- Merging leaves exactly one vintage for each year that has an entry, and no other.
 - No model is fitted with fewer distinct years than its parameter count plus two. A transect is left
-  without a fit for lack of years exactly when it has fewer than four.
-- If a model is chosen, every model that qualifies was compared. None has a lower AICc, and none
-  with fewer parameters has the same AICc.
+  without a fit for lack of years exactly when it has fewer than four. Otherwise it's left without
+  one exactly when the fit of a model that qualifies fails.
+- Each AICc is the formula above, for that model's chi-square, its parameter count and the count of
+  distinct years, rounded to six places.
+- If a model is chosen, every model that qualifies was compared, and none has a lower AICc. A tie
+  goes to the linear model, and then to the accelerating one.
+- The printed `model` is the chosen one, and the rates, standard errors and `chi_square` are its
+  own. `linear_rate` is the linear model's, and each AICc is in its own model's column.
+- A transect without a fit has a note, and no rate, standard error, chi-square or AICc. One with a
+  fit has a note exactly when it's saturating, and its latest rate has no standard error or one
+  that's at least as large.
+- If the input is refused, no results are printed, and the exit code is 2. Once the results are
+  written, it's 1 if a fit failed, and otherwise 0.
 
-Only tested:
-- All of the arithmetic: the weighted averages, the fits, the rates, the standard errors and the AICc
-  values. They're compared with cases worked by hand, and with an independent 80-digit version in
-  test/reference.py.
-- That the search finds the best saturating curve, and that fits of ordinary data don't fail.
-- That the order of the rows makes no difference, and that a tie between the curves goes to the
-  accelerating one.
-- Reading and writing CSV, and the exit codes.
+The proofs take each fit as it comes, so they would still hold if its numbers were wrong, or if it
+failed needlessly. These are only tested:
+- The weighted averages, and each fit's chi-square, rates and standard errors. They're compared with
+  cases worked by hand, with textbook formulas on generated data, and with an independent 80-digit
+  version in test/reference.py.
+- That the search finds the best saturating curve, and that a curve only wins by fitting better than
+  the line.
+- That fits of ordinary data don't fail, and that those past the limits in NOTES.md do.
+- Reading the command line and the input: which rows are skipped, which are refused, and that the
+  rest are read as they were written.
+- Rounding a number and writing it in digits, the wording of the notes, and exit code 3.
 
-Checked on every run: each number that's read or reported is finite, and each uncertainty is above
-zero.
+Checked on every run: each number that's read or reported is finite, each uncertainty is above zero,
+and no transect's name is blank.
