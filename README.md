@@ -81,8 +81,8 @@ Proved, from the rows that were read to the text that's printed, for every run t
 - A transect without a fit has a note, and no rate, standard error, chi-square or AICc. One with a
   fit has a note exactly when it's saturating, and its latest rate has no standard error or one
   that's at least as large.
-- If the input is refused, no results are printed, and the exit code is 2. Once the results are
-  written, it's 1 if a fit failed, and otherwise 0.
+- If the input is refused, no results are printed, and the exit code is 2. It's 3 exactly when
+  writing the results fails. Otherwise it's 1 if a fit failed, and 0 if none did.
 
 The proofs take each fit as it comes, so they would still hold if its numbers were wrong, or if it
 failed needlessly. These are only tested:
@@ -94,7 +94,7 @@ failed needlessly. These are only tested:
 - That fits of ordinary data don't fail, and that those past the limits in NOTES.md do.
 - Reading the command line and the input: which rows are skipped, which are refused, and that the
   rest are read as they were written.
-- Rounding a number and writing it in digits, the wording of the notes, and exit code 3.
+- Rounding a number and writing it in digits, and the wording of the notes.
 
 Checked on every run: each number that's read or reported is finite, each uncertainty is above zero,
 and no transect's name is blank.

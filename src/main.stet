@@ -47,6 +47,7 @@ fn complain(exit_code: u8, message: Str) -> u8 {
 fn print_report(file: cli.FileOrDash?) -> u8 {
   claim result <= 3
   claim (result == 2) == (read_rows failed _)
+  claim (result == 3) == (io.with_stdout failed _)
   claim if result == 2 { io.printed() == "" }
   claim if result <= 1 {
     any read_rows(_) returned rows {
