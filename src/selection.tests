@@ -22,6 +22,14 @@ test "each model wins on its own kind of shoreline" {
   expect winner(decades([7.0; 6])) == :linear
 }
 
+test "a first vintage that's given next to no weight doesn't hide a shoreline that levels off" {
+  halving = List.filled_by(6, at => (2000 + 2 * at, 100.0 + 64.0 * 0.5.powi(at)))
+  vague = Vintage { year: 1850, position: 200.0, uncertainty: 1e30 }
+  expect analyze([vague] + entries(halving)).outcome is :fitted(chosen, _)
+    and chosen.model == :saturating
+    and chosen.rates.latest.value.is_near(-(2.0.ln()), 1e-6)
+}
+
 test "a perfect parabola needs five years, and anything needs four" {
   parabola = decades([900.0, 800.0, 500.0, 0.0, -700.0])
   expect winner(parabola) == :accelerating
