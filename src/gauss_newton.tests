@@ -105,11 +105,37 @@ fn plain_chi_square(points: [Point], bend: F64) -> F64 {
   rows.sum(((w, x, y)) => w * (y - mean_y - slope * (x - mean_x)).powi(2))
 }
 
+// The chi-square is really that of the bend that was found, and no bend in a fine sweep beats it.
+fn expect_best_curve(points: [Point]) {
+  Solution { parameters, chi_square: found, .. } = solve_saturating(points)
+  rounding = 1e-8 * (1.0 + found)
+  if parameters.bend >= 0.001 {
+    expect found.is_near(plain_chi_square(points, parameters.bend), rounding)
+  }
+
+  for step in 0..900 {
+    expect found <= plain_chi_square(points, 0.001 * 1.02.powi(step)) + rounding
+  }
+}
+
 test "no bend in a fine sweep fits rough data better" (seed: Int) {
   var rng = random.new(seed)
-  points = rough_points(edit rng)
-  found = solve_saturating(points).chi_square
-  for step in 0..900 {
-    expect found <= plain_chi_square(points, 0.001 * 1.02.powi(step)) + 1e-8 * (1.0 + found)
+  expect_best_curve(rough_points(edit rng))
+}
+
+// Puts a chart before the surveys, which then take up the last `share` of the record.
+fn after_old_chart(surveys: [Point], share: F64) -> List<Point> {
+  [surveys[0]]
+    + surveys.map(point => Point { ..point, progress: 1.0 - share * (1.0 - point.progress) })
+}
+
+// The uncertainties go up to 3.4e38, which GIS files often use for one that isn't known.
+test "the best curve is found whichever points are vague, and however vague they are" (seed: Int) {
+  var rng = random.new(seed), points = rough_points(edit rng)
+  points = after_old_chart(points, each(0.05, 0.3, 0.9))
+  for _ in 3..points.size {
+    points[rng.below(points.size)].uncertainty = 3.4e38.pow(rng.float())
   }
+
+  expect_best_curve(points)
 }
