@@ -7,9 +7,9 @@ import ./models { Model, Parameters }
 pub data Point { progress: F64, position: F64, uncertainty: F64 }
 
 // The parameters that a step may change.
-pub table Free     | count: least_squares.Unknowns {
-  start_and_change | 2
-  all_three        | 3
+pub table Free   | count: least_squares.Unknowns {
+  end_and_change | 2
+  all_three      | 3
 }
 
 pub data Solution { parameters: Parameters<F64>, free: Free, chi_square: F64 }
@@ -20,10 +20,10 @@ pub table Breakdown | message: Str {
   no_convergence    | "Gauss-Newton did not converge"
 }
 
-// Any formula of the result also gives its derivatives by start, change and bend, in that order.
+// Any formula of the result also gives its derivatives by end, change and bend, in that order.
 pub fn as_variables(parameters: Parameters<F64>) -> Parameters<Dual<F64, 3>> {
-  [start, change, bend] = Dual.variables([parameters.start, parameters.change, parameters.bend])
-  Parameters { start, change, bend }
+  [end, change, bend] = Dual.variables([parameters.end, parameters.change, parameters.bend])
+  Parameters { end, change, bend }
 }
 
 // The weighted Jacobian and residuals. Their least-squares solution is the Gauss-Newton step.
@@ -39,8 +39,8 @@ pub fn linearize(model: Model, points: [Point], parameters: Parameters<F64>, fre
 }
 
 fn step_of(system: System) -> Parameters<F64>? {
-  [start, change, bend] = try system.solution()
-  Parameters { start, change, bend }
+  [end, change, bend] = try system.solution()
+  Parameters { end, change, bend }
 }
 
 // Takes one whole step. That lands on the minimum if the model is linear in its free parameters.
@@ -55,14 +55,14 @@ fn take_step(model: Model, points: [Point], from: Parameters<F64>, free: Free) -
   Solution { parameters, free, chi_square }
 }
 
-fn flat_start(bend: F64) -> Parameters<F64> { Parameters { start: 0.0, change: 0.0, bend } }
+fn flat_guess(bend: F64) -> Parameters<F64> { Parameters { end: 0.0, change: 0.0, bend } }
 
 pub fn solve_linear(points: [Point]) -> Solution {
-  take_step(:linear, points, flat_start(0.0), :start_and_change)
+  take_step(:linear, points, flat_guess(0.0), :end_and_change)
 }
 
 pub fn solve_accelerating(points: [Point]) -> Solution {
-  take_step(:accelerating, points, flat_start(0.0), :all_three)
+  take_step(:accelerating, points, flat_guess(0.0), :all_three)
 }
 
 // The saturating model can have several local minima, so its bend is scanned before it's refined.
@@ -79,14 +79,17 @@ const max_steps = 200
 const converged_change = 1e-14
 const real_change = 1e-10
 
-// The best start and change for this bend.
+// The best end and change for this bend.
 fn hold_bend(points: [Point], from: Parameters<F64>) -> Solution {
-  take_step(:saturating, points, from, :start_and_change)
+  take_step(:saturating, points, from, :end_and_change)
 }
 
-// From a straight line up to a shoreline that's already level at the second point.
+// From a straight line up to a shoreline that's already level at the second point. The vaguer the
+// first point is, the farther from it the curve may start, and the longer it takes to become level.
 fn trial_bends(points: [Point]) -> List<F64> {
-  sharpest = time_constants_to_level / points[1].progress
+  finest = points.map(point => point.uncertainty).min() else panic("there are points")
+  vagueness = points[0].uncertainty.ln() - finest.ln()
+  sharpest = (time_constants_to_level + vagueness) / points[1].progress
   var bends: List<F64> = [0.0], bend = first_trial_bend
   while bend < sharpest {
     bends.push(bend)
@@ -158,7 +161,7 @@ fn is_really_better(a: Solution, b: Solution) -> Bool {
 pub fn solve_saturating(points: [Point]) -> Solution {
   require points.size >= 2
 
-  trials = trial_bends(points).map(bend => hold_bend(points, flat_start(bend)))
+  trials = trial_bends(points).map(bend => hold_bend(points, flat_guess(bend)))
   line = trials[0]
   jump = trials[trials.size - 1]
   var best = if is_really_better(jump, line) { jump } else { line }

@@ -10,22 +10,22 @@ fn points_on(model: Model, parameters: Parameters<F64>) -> List<Point> {
 
 fn expect_exact(solution: Solution, expected: Parameters<F64>) {
   error = solution.parameters - expected
-  expect error.start.abs() < 1e-6 and error.change.abs() < 1e-6 and error.bend.abs() < 1e-6
+  expect error.end.abs() < 1e-6 and error.change.abs() < 1e-6 and error.bend.abs() < 1e-6
   expect solution.chi_square < 1e-12
 }
 
 test "a line is recovered" {
-  line = Parameters { start: 120.0, change: -35.0, bend: 0.0 }
+  line = Parameters { end: 85.0, change: -35.0, bend: 0.0 }
   expect_exact(solve_linear(points_on(:linear, line)), line)
 }
 
 test "a parabola is recovered" {
-  parabola = Parameters { start: 120.0, change: -35.0, bend: each(-20.0, 0.0, 60.0) }
+  parabola = Parameters { end: 85.0, change: -35.0, bend: each(-20.0, 0.0, 60.0) }
   expect_exact(solve_accelerating(points_on(:accelerating, parabola)), parabola)
 }
 
 test "a vague position barely pulls the line, and adds its own share to chi-square" {
-  var points = points_on(:linear, Parameters { start: 0.0, change: 10.0, bend: 0.0 })
+  var points = points_on(:linear, Parameters { end: 10.0, change: 10.0, bend: 0.0 })
   points[1] = Point { progress: 0.15, position: 3001.5, uncertainty: 1000.0 }
   solution = solve_linear(points)
   expect solution.parameters.change.is_near(10.0, 0.01)
@@ -33,13 +33,13 @@ test "a vague position barely pulls the line, and adds its own share to chi-squa
 }
 
 test "overflow is a breakdown" {
-  var points = points_on(:linear, flat_start(0.0))
+  var points = points_on(:linear, flat_guess(0.0))
   points[1].position = 1e300
   expect solve_linear(points) fails :out_of_range
 }
 
 test "a saturating curve is recovered, from barely bent to nearly a jump" {
-  curve = Parameters { start: 120.0, change: -35.0, bend: each(0.001, 0.3, 4.0, 30.0) }
+  curve = Parameters { end: 85.0, change: -35.0, bend: each(0.001, 0.3, 4.0, 30.0) }
   solution = solve_saturating(points_on(:saturating, curve))
   expect_exact(solution, curve)
   expect solution.free == :all_three
@@ -47,13 +47,13 @@ test "a saturating curve is recovered, from barely bent to nearly a jump" {
 
 test "a shoreline that doesn't slow down gets the straight line, and never a negative bend" {
   (change, bend) = each((-35.0, -20.0), (-35.0, 0.0), (0.0, 0.0))
-  points = points_on(:accelerating, Parameters { start: 120.0, change, bend })
+  points = points_on(:accelerating, Parameters { end: 85.0, change, bend })
   expect solve_saturating(points) == solve_linear(points)
 }
 
 test "a curve has to beat the line by 1e-10, or the line is its fit" {
   (bend, is_curved) = each((1e-6, false), (3e-6, false), (1e-5, true))
-  points = points_on(:saturating, Parameters { start: 0.0, change: -35.0, bend })
+  points = points_on(:saturating, Parameters { end: -35.0, change: -35.0, bend })
   expect (solve_linear(points).chi_square > 1e-10) == is_curved
   expect (solve_saturating(points).free == :all_three) == is_curved
 }
@@ -65,14 +65,14 @@ test "a shoreline that overshoots its level at the second point gets the jump" {
   })
 
   solution = solve_saturating(points)
-  expect solution.free == :start_and_change
+  expect solution.free == :end_and_change
   expect solution.parameters.change.is_near(-30.0, 1e-12)
   expect solution.chi_square.is_near(2.0, 1e-12)
 }
 
 test "running out of steps is a breakdown, and not an answer" {
-  points = points_on(:saturating, Parameters { start: 120.0, change: -35.0, bend: 4.0 })
-  from = hold_bend(points, flat_start(3.0))
+  points = points_on(:saturating, Parameters { end: 85.0, change: -35.0, bend: 4.0 })
+  from = hold_bend(points, flat_guess(3.0))
   expect refine(points, from, Bracket { low: 2.0, high: 5.0 }, 1) fails :no_convergence
 }
 

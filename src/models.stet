@@ -11,35 +11,42 @@ pub table Model | parameter_count: Size {
   saturating    | 3
 }
 
-// Every model is a curve from `start` to `start + change`, and is a straight line if `bend` is 0.
-// The linear model ignores `bend`. T is F64, or a dual number when derivatives are wanted.
-pub data Parameters<T: Float> { start: T, change: T, bend: T }
+// Every model is a curve from `end - change` to `end`, and is a straight line if `bend` is 0. The
+// linear model ignores `bend`. T is F64, or a dual number when derivatives are wanted.
+//
+// Curves are measured back from their end, because a saturating one may start very far away if its
+// first vintage is vague. Its later positions would be lost in rounding if they were added to that.
+pub data Parameters<T: Float> { end: T, change: T, bend: T }
 
 pub Parameters is vector
 
 // Below this bend, the saturating formulas are close to 0 / 0, so their series are used instead.
 const series_limit = 1e-5
 
-// The share of the whole change that a saturating shoreline has made. Its bend is the length of the
-// record over the time in which the rate falls by a factor of e.
-fn saturated_share<T: Elementary>(bend: T, progress: F64) -> T {
-  if bend.real().abs() >= series_limit { return (bend * -progress).expm1() / (-bend).expm1() }
-  bend * (progress * (1.0 - progress) / 2.0) * (bend * ((1.0 - 2.0 * progress) / 6.0) + 1.0)
-    + progress
+// The share of the whole change that a saturating shoreline has yet to make. Its bend is the length
+// of the record over the time in which the rate falls by a factor of e.
+fn share_left<T: Elementary>(bend: T, progress: F64) -> T {
+  time_left = 1.0 - progress
+  if bend.real().abs() >= series_limit {
+    return (bend * -progress).exp() * (bend * -time_left).expm1() / (-bend).expm1()
+  }
+
+  time_left - bend * (progress * time_left / 2.0) * (bend * ((1.0 - 2.0 * progress) / 6.0) + 1.0)
 }
 
-// The derivative of `saturated_share` at the end of the record.
+// How fast `share_left` is falling at the end of the record.
 fn saturated_final_slope<T: Elementary>(bend: T) -> T {
   if bend.real().abs() < series_limit { return 1.0 - bend / 2.0 + bend * bend / 12.0 }
   -bend * (-bend).exp() / (-bend).expm1()
 }
 
 pub fn Model.position<T: Elementary>(self, parameters: Parameters<T>, progress: F64) -> T {
-  Parameters { start, change, bend } = parameters
+  Parameters { end, change, bend } = parameters
+  time_left = 1.0 - progress
   match self {
-    :linear => start + change * progress
-    :accelerating => start + change * progress + bend * (progress * (progress - 1.0))
-    :saturating => start + change * saturated_share(bend, progress)
+    :linear => end - change * time_left
+    :accelerating => end - change * time_left - bend * (progress * time_left)
+    :saturating => end - change * share_left(bend, progress)
   }
 }
 

@@ -1,11 +1,10 @@
 import extra/dual { Dual }
 
 fn with_bend<T: Elementary>(bend: T) -> Parameters<T> {
-  Parameters { start: T(100.0), change: T(-40.0), bend }
+  Parameters { end: T(60.0), change: T(-40.0), bend }
 }
 
-expect with_bend(1.0) + with_bend(3.0) * 0.5
-  == Parameters { start: 150.0, change: -60.0, bend: 2.5 }
+expect with_bend(1.0) + with_bend(3.0) * 0.5 == Parameters { end: 90.0, change: -60.0, bend: 2.5 }
 
 test "each model's position halfway through the record" {
   expect Model.linear.position(with_bend(8.0), 0.5) == 80.0
@@ -38,7 +37,7 @@ test "the series meet the exact formulas, in value and in derivative" {
   [below] = Dual.variables([series_limit.nextafter(0.0)])
   [above] = Dual.variables([series_limit])
   for (series, exact) in [
-    (saturated_share(below, 0.2), saturated_share(above, 0.2)),
+    (share_left(below, 0.2), share_left(above, 0.2)),
     (saturated_final_slope(below), saturated_final_slope(above)),
   ] {
     expect series.v.is_near(exact.v, 1e-15)
@@ -47,6 +46,6 @@ test "the series meet the exact formulas, in value and in derivative" {
 }
 
 test "the derivative by the bend keeps its digits when the shoreline has long been level" {
-  slope = dual.derivative(bend => saturated_share(bend, 0.1), 400.0)
-  expect (slope / (0.1 * (-40.0).exp())).is_near(1.0, 1e-12)
+  slope = dual.derivative(bend => share_left(bend, 0.1), 400.0)
+  expect (slope / (-0.1 * (-40.0).exp())).is_near(1.0, 1e-12)
 }
