@@ -138,3 +138,22 @@ test "a line through uneven years and uncertainties is the textbook regression" 
   expect_estimate(line.rates.mean, slope, 1.0 / spread.sqrt())
   expect line.chi_square.is_near(chi_square, 1e-9 * (1.0 + chi_square))
 }
+
+// With no weight on the far year, the fit has to be the curve that the other six are exactly on.
+test "however far off one year is, a fit is right or it's a breakdown" (seed: Int) {
+  var rng = random.new(seed)
+  (model, curve) = each(
+    (Model.linear, [0.0, -10.0, -20.0, -30.0, -40.0, -50.0]),
+    (Model.accelerating, [0.0, -2.0, -8.0, -18.0, -32.0, -50.0]),
+  )
+
+  distance = 10.0.pow(1.0 + 17.0 * rng.float()).to_int() else panic("it's below 1e18")
+  near = List.filled_by(6, at => Vintage { year: at, position: curve[at], uncertainty: 1.0 })
+  far = Vintage { year: each(-1, 1) * distance, position: 0.0, uncertainty: 3.4e38 }
+  found = fit(model, (near + [far]).sorted_by(vintage => vintage.year)) catch reason {
+    expect reason == :out_of_range and distance > 100_000
+    return
+  }
+
+  expect found.chi_square < 1e-3
+}
