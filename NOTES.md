@@ -31,7 +31,7 @@
   have been the best.
 - A fit fails, with a note, if the arithmetic overflows or Gauss-Newton doesn't converge. It also
   fails if a position is over 1e12 times the smallest uncertainty away from the first position, or
-  the years span over 1e12, since too few digits would be left.
+  the years span over a million, since too few digits would be left.
 - A saturating fit gets a warning in `note` if its latest rate has no standard error, or one that's
   at least as large as the rate.
 - One bad or empty cell refuses the whole file, with its line and column. Rows that are wholly blank

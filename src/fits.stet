@@ -22,8 +22,12 @@ pub data Fit { model: Model, rates: Rates, chi_square: Finite, aicc: Finite }
 pub const aicc_places = 6
 
 // An F64 has about 16 digits. If a transect's whole range is more than this many times its smallest
-// uncertainty, or this many years, too few are left to tell a good fit from a bad one.
+// uncertainty, too few are left to tell a good fit from a bad one.
 const max_dynamic_range = 1e12
+
+// The same limit for time, in years. It's the square root of that one, since a parabola squares
+// time.
+const max_span = 1e6
 
 pub fn qualifies(model: Model, distinct_years: Size) -> Bool {
   distinct_years >= model.parameter_count + 2
@@ -66,7 +70,7 @@ fn points_of(record: [Vintage], span: F64) -> List<Point> {
     finest = min(finest, point.uncertainty)
   }
 
-  if reach / finest > max_dynamic_range or span > max_dynamic_range { fail Breakdown.out_of_range }
+  if reach / finest > max_dynamic_range or span > max_span { fail Breakdown.out_of_range }
   points
 }
 

@@ -101,9 +101,9 @@ test "a position may be up to 1e12 of the smallest uncertainty from the first, o
   expect fit(model, record) fails :out_of_range
 }
 
-test "the years may span up to 1e12" {
+test "the years may span up to a million" {
   var record = decades([1.0, 2.0, 3.0, 4.0])
-  record[0].year = record[3].year - 1_000_000_000_000
+  record[0].year = record[3].year - 1_000_000
   expect fit(:linear, record) succeeds
   record[0].year -= 1
   expect fit(:linear, record) fails :out_of_range
