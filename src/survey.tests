@@ -131,3 +131,7 @@ test "two columns with one heading are refused" {
     "transect,year,position,uncertainty,{each("year", " Year")}\n"
   ) fails csv.ParseError { line: 1, kind: :duplicate_column }
 }
+
+test "a no-break space after a name doesn't quietly start another transect" {
+  expect read_rows(header + "bluff,2004,159.8,1.5\nbluff\u{a0},2021,132.3,0.5\n") fails _
+}
