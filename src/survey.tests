@@ -135,3 +135,31 @@ test "two columns with one heading are refused" {
 test "a no-break space after a name doesn't quietly start another transect" {
   expect read_rows(header + "bluff,2004,159.8,1.5\nbluff\u{a0},2021,132.3,0.5\n") fails _
 }
+
+// Each way of typing a name, beside what a person sees.
+table Typed        | seen: Str | text: Name {
+  plain            | "Baía 7"  | "Ba\u{ed}a 7"
+  no_break_after   | "Baía 7"  | "Ba\u{ed}a 7\u{a0}"
+  no_break_inside  | "Baía 7"  | "Ba\u{ed}a\u{a0}7"
+  two_spaces       | "Baía 7"  | "Ba\u{ed}a  7"
+  line_break_after | "Baía 7"  | "Ba\u{ed}a 7\n"
+  byte_order_mark  | "Baía 7"  | "\u{feff}Ba\u{ed}a 7"
+  zero_width_space | "Baía 7"  | "Ba\u{ed}a \u{200b} 7"
+  direction_mark   | "Baía 7"  | "Ba\u{ed}a 7\u{200e}"
+  soft_hyphen      | "Baía 7"  | "Ba\u{ad}\u{ed}a 7"
+  separate_accent  | "Baía 7"  | "Bai\u{301}a 7"
+  no_accent        | "Baia 7"  | "Baia 7"
+  no_space         | "Baía7"   | "Ba\u{ed}a7"
+  lower_case       | "baía 7"  | "ba\u{ed}a 7"
+  superscript      | "Baía ⁷"  | "Ba\u{ed}a \u{2077}"
+}
+
+test "names are kept as typed, unless two that differ look the same" {
+  (a, b) = (each(Typed.all), each(Typed.all))
+  text = "{header}\"{a.text}\",1990,1,5\nother,1990,1,5\n\"{b.text}\",1991,1,5\n"
+  if a != b and a.seen == b.seen {
+    expect read_rows(text) fails _
+  } else {
+    expect read_rows(text).map(row => row.transect) == [a.text, "other", b.text]
+  }
+}
