@@ -39,6 +39,9 @@
   many cells as the header.
 - Spaces and tabs around a cell are dropped, and headings may be in any case. Other white space,
   such as a no-break space, is kept in a name, but a cell with nothing else counts as blank.
+- A file is refused if two names differ only in invisible characters, in the kind or amount of white
+  space, or in how an accent is encoded. The message gives both lines. Letters of different
+  alphabets that look alike still make different names.
 - Transects' names are case-sensitive, and are printed as they came, with no marks against
   spreadsheet formulas.
 - A row that repeats another exactly counts as a second measurement.

@@ -1,5 +1,6 @@
 // Reads the table of shoreline positions.
 import csv
+import unicode
 import ./fits { Finite }
 import ./vintages { Uncertainty, Vintage }
 
@@ -13,6 +14,24 @@ pub data MissingColumn { name: Text }
 
 MissingColumn is Shown {
   fn text(self) -> LogLine { "the header has no column called {@name}" }
+}
+
+// The first row that has a name with a given appearance.
+data Spelling { name: Text, line: Int }
+
+pub data LookAlikeName { line: Int, first_line: Int }
+
+LookAlikeName is Shown {
+  fn text(self) -> LogLine {
+    "transect: looks like the name on line {@first_line} but is typed differently, on line {@line}"
+  }
+}
+
+// Names have the same appearance if they differ only in invisible characters, in the kind or amount
+// of white space, or in whether an accent is a character of its own.
+fn appearance(name: Str) -> Text {
+  visible = Text.from_chars(name.char_list().filter(c => not unicode.is_default_ignorable(c)))
+  unicode.nfc(unicode.words(visible).join(" "))
 }
 
 // Turns each row of blank cells into empty lines, so that later rows keep their line numbers. A
@@ -36,6 +55,15 @@ fn clear_blank_rows(text: Str) -> Text {
 }
 
 pub fn read_rows(text: Str) -> List<Row> {
+  // A transect is never split by a difference in its name that nobody can see.
+  claim if succeeds {
+    every a in result {
+      every b in result {
+        if appearance(a.transect) == appearance(b.transect) { a.transect == b.transect }
+      }
+    }
+  }
+
   cleared = clear_blank_rows(text)
   var reader = csv.named_reader(cleared, ','), rows = List<Row>()
   reader.rename_columns(name => name.trim().lower_ascii())
@@ -45,8 +73,23 @@ pub fn read_rows(text: Str) -> List<Row> {
     if not reader.names.has(name) { fail MissingColumn { name } }
   }
 
+  var spellings = Map<Text, Spelling>()
   while reader.next() {
-    rows.push(reader.decode<Row>(csv.RecordOptions { trim_cells: true }))
+    invariant every row in rows {
+      spellings.get(appearance(row.transect))?.name == row.transect
+    }
+
+    row = reader.decode<Row>(csv.RecordOptions { trim_cells: true })
+    first = spellings.get_or_insert(appearance(row.transect), Spelling {
+      name: row.transect,
+      line: reader.line,
+    })
+
+    if first.name != row.transect {
+      fail LookAlikeName { line: reader.line, first_line: first.line }
+    }
+
+    rows.push(row)
   }
 
   rows

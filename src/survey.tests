@@ -133,7 +133,8 @@ test "two columns with one heading are refused" {
 }
 
 test "a no-break space after a name doesn't quietly start another transect" {
-  expect read_rows(header + "bluff,2004,159.8,1.5\nbluff\u{a0},2021,132.3,0.5\n") fails _
+  expect complaint(header + "bluff,2004,159.8,1.5\nbluff\u{a0},2021,132.3,0.5\n")
+    == "transect: looks like the name on line 2 but is typed differently, on line 3"
 }
 
 // Each way of typing a name, beside what a person sees.
@@ -158,7 +159,7 @@ test "names are kept as typed, unless two that differ look the same" {
   (a, b) = (each(Typed.all), each(Typed.all))
   text = "{header}\"{a.text}\",1990,1,5\nother,1990,1,5\n\"{b.text}\",1991,1,5\n"
   if a != b and a.seen == b.seen {
-    expect read_rows(text) fails _
+    expect read_rows(text) fails LookAlikeName { first_line: 2, .. }
   } else {
     expect read_rows(text).map(row => row.transect) == [a.text, "other", b.text]
   }
