@@ -73,6 +73,11 @@ fn print_report(file: cli.FileOrDash?) -> u8 {
 }
 
 fn main() -> u8 {
+  // What `print_report` claims is true of the whole run, unless the command line ends it first.
+  claim print_report.calls.size + cli.report.calls.size == 1
+  claim every print_report(_) returned exit_code { result == exit_code }
+  claim never uses Stdout except [print_report, cli.read, cli.report]
+
   options = cli.read<Options>("retreat-fit") catch e { return cli.report(e) }
   print_report(options.file)
 }
