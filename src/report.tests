@@ -1,3 +1,5 @@
+import ./gauss_newton { Breakdown }
+
 // The claims say which number goes where, but they share `number` with the code.
 test number {
   -1.5       => "-1.500000"
@@ -16,4 +18,14 @@ test "a number reads back to within half of its last place" (value: fits.Finite)
 test "an AICc prints as exactly the value that was compared" (whole: u32, share: u32) {
   aicc = (F64(whole) + F64(share) / 4294967296.0).round_to(fits.aicc_places)
   expect number(aicc).to_float() == aicc
+}
+
+// The claims only say that there's a note, and only the line's overflow is easy to cause from a
+// file.
+test "a failed fit's note names its own model and reason" {
+  model = each(Model.all)
+  reason = each(Breakdown.all)
+  analysis = Analysis { record: [], outcome: :broke_down(model, reason) }
+  expect row_of(Transect { name: "a", analysis }).last()
+    == "the {model.name} fit failed: {reason.message}"
 }
