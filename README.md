@@ -27,7 +27,8 @@ ignored, but no heading may be repeated. A transect's entries of one year are me
 of 1 / uncertainty².
 
 It exits with 0 if all went well, 1 if a transect's fit failed (the rest are still printed), 2 for
-bad input (no results are printed), and 3 if the output couldn't be written.
+bad input (no results are printed), and 3 if the output couldn't be written. If a program that's
+reading the output stops early, as `head` does, it exits quietly with 141.
 
 ## Reading the output
 
@@ -82,7 +83,8 @@ Proved, from the rows that were read to the text that's printed, for every run t
   fit has a note exactly when it's saturating, and its latest rate has no standard error or one
   that's at least as large.
 - If the input is refused, no results are printed, and the exit code is 2. It's 3 exactly when
-  writing the results fails. Otherwise it's 1 if a fit failed, and 0 if none did.
+  writing the results fails. Otherwise it's 1 if a fit failed, and 0 if none did. A run that's ended
+  by a closed pipe doesn't return, so its 141 is only tested.
 
 The proofs take each fit as it comes, so they would still hold if its numbers were wrong, or if it
 failed needlessly. These are only tested:
