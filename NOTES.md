@@ -4,13 +4,22 @@
 - **Are years whole numbers?** The spec merges entries of "the same year", so they're taken to be.
   A year such as 1998.5 is refused, and not rounded.
 - **Which curves are meant?** The accelerating model is a parabola. Its acceleration may have either
-  sign, so it can also win on a shoreline that's slowing down. The saturating model is an
-  exponential approach to a level. Each has three parameters, and the linear model has two.
+  sign, so it can also win on a shoreline that's slowing down, and may then turn around and show a
+  retreat as an advance. It gets no note. The alternative is to warn, or to allow only speeding up.
+  The saturating model is an exponential approach to a level. Each has three parameters, and the
+  linear model has two.
 - **Who wins a tie between the two curves?** They have the same parameter count, so the spec's rule
   doesn't say. The accelerating one does, since the spec names it first.
 - **Are the uncertainties to be trusted as given?** They're taken as known standard deviations, with
   independent errors. So the AIC uses chi-square, and counts no parameter for the variance, which
   agrees with the spec's "plus two". Standard errors aren't rescaled by the scatter.
+- **Is a row that repeats another exactly a second measurement?** It's taken to be, since the spec
+  merges any two entries of a year. So rows that were pasted twice make the standard errors 29%
+  smaller, with no warning. The alternative is to refuse the file.
+- **Are six decimal places enough?** They are for meters or feet. In a larger unit, a value that
+  isn't zero may print as zero. The alternative is significant digits.
+- **Should a repeated heading matter on a column that's ignored?** It refuses the file. The
+  alternative is to refuse only a repeat of one of the four columns that are read.
 
 ## Rules that must always hold
 1. No model is fitted to a transect with fewer distinct years than its parameter count plus two.
@@ -26,7 +35,8 @@
   1e-10 of 1 + chi-square. Otherwise that limit is its fit.
 - A saturating model whose best fit is the straight line still gets an AICc, with three parameters.
 - AICc values are rounded to the six places that are printed before they're compared, so that
-  rounding errors can't decide a tie.
+  rounding errors don't decide a tie. That stops working once chi-square is over about 1e9, and
+  over 1e15 they can even make a curve beat a line that fits as well.
 - If a model that qualifies can't be fitted, the transect gets no model at all, since that one might
   have been the best.
 - A fit fails, with a note, if the arithmetic overflows or Gauss-Newton doesn't converge. It also
@@ -34,15 +44,16 @@
   the years span over a million, since too few digits would be left.
 - A saturating fit gets a warning in `note` if its latest rate has no standard error, or one that's
   at least as large as the rate.
-- One bad or empty cell refuses the whole file, with its line and column. Rows that are wholly blank
-  are skipped, however many cells they have, and even above the header. Any other row has to have as
-  many cells as the header.
-- Spaces and tabs around a cell are dropped, and headings may be in any case. Other white space,
-  such as a no-break space, is kept in a name, but a cell with nothing else counts as blank.
+- One bad or empty cell in a column that's read refuses the whole file, with its line and column. A
+  misplaced quote in any column does too, and is reported first, with just its line.
+- Rows that are wholly blank are skipped, however many cells they have, and even above the header.
+  Any other row has to have as many cells as the header.
+- Spaces and tabs around a cell's text are dropped, but are refused outside its quotes. Headings may
+  be in any case. Other white space, such as a no-break space, is kept in a name, but a cell with
+  nothing else counts as blank.
 - A file is refused if two names differ only in invisible characters, in the kind or amount of white
   space, or in how an accent is encoded. The message gives both lines. Letters of different
   alphabets that look alike still make different names.
 - Transects' names are case-sensitive, and are printed as they came, with no marks against
   spreadsheet formulas.
-- A row that repeats another exactly counts as a second measurement.
 - Transects are printed in the order of their first rows.

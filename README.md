@@ -24,7 +24,7 @@ With no file, or with `-`, it reads standard input. The input is UTF-8 CSV:
 `year` is a whole number, `position` is the distance from the baseline, and `uncertainty` is one
 standard deviation, in the same unit. Rows and columns may be in any order. Other columns are
 ignored, but no heading may be repeated. A transect's entries of one year are merged, with weights
-of 1 / uncertainty².
+of 1 / uncertainty². Two names that differ only invisibly, such as by a no-break space, are refused.
 
 It exits with 0 if all went well, 1 if a transect's fit failed (the rest are still printed), 2 for
 bad input (no results are printed), and 3 if the output couldn't be written. If a program that's
@@ -55,8 +55,12 @@ The output is CSV, with a row for each transect. These are some of the example's
 Before arguing from these numbers:
 - Rates are in the input's unit per year, and are positive away from the baseline. So with a
   baseline on land, retreat is negative.
+- Numbers are printed to six decimal places, which suits meters or feet. In kilometers or degrees, a
+  small acceleration or standard error may show as 0.000000.
 - A standard error assumes that the chosen model and the given uncertainties are right. If
   `chi_square` is far above `vintages`, they aren't, and the standard errors are too small.
+- A huge uncertainty doesn't take a row out. Its year still counts as a vintage, and if it's the
+  first or the last, a curve's rates are extrapolated to it. Delete the row instead.
 - AICc values within about 2 of each other are a close call.
 - The accelerating model bends either way. The shoreline is speeding up only if `acceleration` has
   the same sign as `latest_rate`.
@@ -68,6 +72,7 @@ Before arguing from these numbers:
 Proved, from the rows that were read to the text that's printed, for every run that returns:
 - The output is the headings, and then one row for each transect, in the order of their first rows.
   None is lost, repeated, renamed or made up.
+- No two transects have names that look the same. Working out how a name looks is only tested.
 - A transect's result comes from its own rows alone, and is the same whatever order they're in.
 - Merging leaves exactly one vintage for each year that has an entry, and no other.
 - No model is fitted with fewer distinct years than its parameter count plus two. A transect is left
