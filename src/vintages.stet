@@ -80,6 +80,8 @@ pub proof fn order_is_ignored(a: [Vintage], b: [Vintage]) {
 
   first = in_fixed_order(a)
   second = in_fixed_order(b)
+
+  // Sorting only reorders, so the two lists still have the same entries.
   prove is_permutation(first, second)
   prove every i in 1..second.size {
     sort_key(second[i - 1]) < sort_key(second[i]) or identical(second[i - 1], second[i])
