@@ -1,23 +1,11 @@
 # Notes
 
 ## Open questions about the spec
-- **Are years whole numbers?** The spec merges entries of "the same year", so they're taken to be.
-  A year such as 1998.5 is refused, and not rounded.
 - **Which curves are meant?** The accelerating model is a parabola. Its acceleration may have either
   sign, so it can also win on a shoreline that's slowing down, and may then turn around and show a
   retreat as an advance. It gets no note. The alternative is to warn, or to allow only speeding up.
   The saturating model is an exponential approach to a level. Each has three parameters, and the
   linear model has two.
-- **Who wins a tie between the two curves?** They have the same parameter count, so the spec's rule
-  doesn't say. The accelerating one does, since the spec names it first.
-- **Are the uncertainties to be trusted as given?** They're taken as known standard deviations, with
-  independent errors. So the AIC uses chi-square, and counts no parameter for the variance, which
-  agrees with the spec's "plus two". Standard errors aren't rescaled by the scatter.
-- **Is a row that repeats another exactly a second measurement?** It's taken to be, since the spec
-  merges any two entries of a year. So rows that were pasted twice make the standard errors 29%
-  smaller, with no warning. The alternative is to refuse the file.
-- **Are six decimal places enough?** They are for meters or feet. In a larger unit, a value that
-  isn't zero may print as zero. The alternative is significant digits.
 - **Should a repeated heading matter on a column that's ignored?** It refuses the file. The
   alternative is to refuse only a repeat of one of the four columns that are read.
 
@@ -31,6 +19,12 @@
 7. Bad input, or a fit that broke down, never comes out looking like a rate.
 
 ## Other rules
+- Years are whole numbers. One such as 1998.5 is refused, and not rounded.
+- A row that repeats another exactly is a second measurement.
+- Fitting and choosing take the uncertainties as given, as known standard deviations of independent
+  errors. So the AIC uses chi-square, and counts no parameter for the variance.
+- A tie between the two curves goes to the accelerating one.
+- Numbers are printed with six decimal places, so one that isn't zero may print as zero.
 - A saturating curve has to beat the straight line and the jump by more than rounding, which is
   1e-10 of 1 + chi-square. Otherwise that limit is its fit.
 - A saturating model whose best fit is the straight line still gets an AICc, with three parameters.

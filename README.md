@@ -59,6 +59,8 @@ Before arguing from these numbers:
   small acceleration or standard error may show as 0.000000.
 - A standard error assumes that the chosen model and the given uncertainties are right. If
   `chi_square` is far above `vintages`, they aren't, and the standard errors are too small.
+- Rows that were pasted twice make a result look surer than it is, with no warning, since each
+  counts as a second measurement. Doubling every row can make the standard errors 29% smaller.
 - A huge uncertainty doesn't take a row out. Its year still counts as a vintage, and if it's the
   first or the last, a curve's rates are extrapolated to it. Delete the row instead.
 - AICc values within about 2 of each other are a close call.
