@@ -64,6 +64,24 @@ test "a near jump doesn't pass for a shoreline that's known to be still" with sc
   })
 }
 
+// Eight surveys from 1938 to 2022, each surer than the one before.
+fn surveys(name: Str, positions: [F64; 8]) -> Text {
+  years = [1938, 1955, 1972, 1988, 1998, 2006, 2014, 2022]
+  uncertainties = [10.0, 7.0, 5.0, 4.0, 2.5, 1.5, 1.0, 0.7]
+  List.filled_by(8, at => "{name},{years[at]},{positions[at]},{uncertainties[at]}\n").join("")
+}
+
+const turned_around = "turned around: the latest rate runs against the earlier movement"
+
+test "a retreat that leveled off isn't shown as an advance without a warning" with scenarios {
+  with_tool(() => {
+    cove = surveys("cove", [279.0, 245.0, 222.0, 204.0, 208.0, 204.0, 204.0, 204.0])
+    row = run_command("", input: header + cove).stdout.lines()[1]
+    expect row.contains(",accelerating,-0.811787,0.083291,0.217407,0.095406,")
+    expect row.ends_with(",{turned_around}")
+  })
+}
+
 test "four rows in three years are reported without a fit" with scenarios {
   expect_rows(
     decades("\"Pier, 007\"", [3.0, 2.0, 1.0]) + "\"Pier, 007\",1990,2.5,1\n",
