@@ -82,13 +82,20 @@ fn caveat(chosen: Fit) -> Text? {
   "how fast it leveled off is poorly known: the latest rate is less sure than its standard error says"
 }
 
+fn note_on(chosen: Fit) -> Text {
+  claim shows_caveats(result, chosen)
+  claim accelerates_unless_noted(result, chosen)
+
+  caveat(chosen) else ""
+}
+
 fn Row.add_chosen(edit self, chosen: Fit) {
   @model = chosen.model.name
   (@mean_rate, @mean_rate_se) = cells(chosen.rates.mean)
   (@latest_rate, @latest_rate_se) = cells(chosen.rates.latest)
   (@acceleration, @acceleration_se) = cells(chosen.rates.acceleration)
   @chi_square = number(chosen.chi_square)
-  @note = caveat(chosen) else ""
+  @note = note_on(chosen)
 }
 
 fn aicc_cell(candidates: [Fit], model: Model) -> Text {
@@ -174,13 +181,43 @@ spec fn shows_estimate(value: Text?, error: Text?, estimate: Estimate) -> Bool {
 
 spec fn shows_chosen(row: [Text], chosen: Fit) -> Bool {
   Rates { mean, latest, acceleration } = chosen.rates
-  is_unsure = not (latest.standard_error is some(error) and error < latest.value.abs())
   under(row, "model") == chosen.model.name
     and shows_estimate(under(row, "mean_rate"), under(row, "mean_rate_se"), mean)
     and shows_estimate(under(row, "latest_rate"), under(row, "latest_rate_se"), latest)
     and shows_estimate(under(row, "acceleration"), under(row, "acceleration_se"), acceleration)
     and under(row, "chi_square") == number(chosen.chi_square)
-    and (under(row, "note") != "") == (chosen.model == :saturating and is_unsure)
+    and under(row, "note") is some(note)
+    and shows_caveats(note, chosen)
+    and accelerates_unless_noted(note, chosen)
+}
+
+spec fn shows_caveats(note: Str, chosen: Fit) -> Bool {
+  opaque
+  Rates { mean, latest, .. } = chosen.rates
+  match chosen.model {
+    :linear => note == ""
+    :accelerating => number(mean.value).to_float() is some(mean_rate)
+      and number(latest.value).to_float() is some(latest_rate)
+      and shows_trend(note, mean_rate, latest_rate)
+    :saturating =>
+      (note == "") == (latest.standard_error is some(error) and error < latest.value.abs())
+  }
+}
+
+spec fn shows_trend(note: Str, mean: F64, latest: F64) -> Bool {
+  if mean <= 0.0 < latest or latest < 0.0 <= mean { return note.starts_with("turned around") }
+  if latest.abs() < mean.abs() { note.starts_with("slowing down") } else { note == "" }
+}
+
+// A planner may take "accelerating" at its word, unless the note says otherwise.
+spec fn accelerates_unless_noted(note: Str, chosen: Fit) -> Bool {
+  opaque
+  chosen.model != :accelerating
+    or note.starts_with("turned around")
+    or note.starts_with("slowing down")
+    or (number(chosen.rates.mean.value).to_float() is some(mean)
+      and number(chosen.rates.latest.value).to_float() is some(latest)
+      and (latest <= mean <= 0.0 or 0.0 <= mean <= latest))
 }
 
 spec fn shows_aicc(cell: Text?, model: Model, candidates: [Fit]) -> Bool {
