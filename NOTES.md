@@ -1,11 +1,6 @@
 # Notes
 
 ## Open questions about the spec
-- **Which curves are meant?** The accelerating model is a parabola. Its acceleration may have either
-  sign, so it can also win on a shoreline that's slowing down, and may then turn around and show a
-  retreat as an advance. It gets no note. The alternative is to warn, or to allow only speeding up.
-  The saturating model is an exponential approach to a level. Each has three parameters, and the
-  linear model has two.
 - **Should a repeated heading matter on a column that's ignored?** It refuses the file. The
   alternative is to refuse only a repeat of one of the four columns that are read.
 
@@ -17,6 +12,8 @@
 5. Each model is judged by its best fit, with each position weighted by its own uncertainty.
 6. A transect's result doesn't depend on the order of the rows, or on any other transect.
 7. Bad input, or a fit that broke down, never comes out looking like a rate.
+8. An `accelerating` row that isn't noted as turned around or slowing down has a latest rate at least
+   as large as its mean rate, and never in the opposite direction.
 
 ## Other rules
 - Years are whole numbers. One such as 1998.5 is refused, and not rounded.

@@ -64,8 +64,10 @@ Before arguing from these numbers:
 - A huge uncertainty doesn't take a row out. Its year still counts as a vintage, and if it's the
   first or the last, a curve's rates are extrapolated to it. Delete the row instead.
 - AICc values within about 2 of each other are a close call.
-- The accelerating model bends either way. The shoreline is speeding up only if `acceleration` has
-  the same sign as `latest_rate`.
+- The accelerating model bends either way, so `note` says when it isn't speeding up. Going by the
+  printed rates, it's `turned around` if `latest_rate` isn't zero, and `mean_rate` is zero or has the
+  other sign. Otherwise it's `slowing down` if `latest_rate` is the smaller in size. A parabola can't
+  level off, so a retreat that has only stopped may show as turned around.
 - A shoreline that moved between its first two vintages and then stayed put is reported as
   saturating. The data can't say how fast it stopped, so `note` warns about its latest rate.
 
@@ -86,9 +88,11 @@ Proved, from the rows that were read to the text that's printed, for every run t
   goes to the linear model, and then to the accelerating one.
 - The printed `model` is the chosen one, and the rates, standard errors and `chi_square` are its
   own. `linear_rate` is the linear model's, and each AICc is in its own model's column.
-- A transect without a fit has a note, and no rate, standard error, chi-square or AICc. One with a
-  fit has a note exactly when it's saturating, and its latest rate has no standard error or one
-  that's at least as large.
+- A transect without a fit has a note, and no rate, standard error, chi-square or AICc.
+- An accelerating row is noted as turned around or slowing down by the rule above. With neither
+  note, its latest rate is at least as large as its mean rate, and never in the opposite direction.
+- A saturating row has a note exactly when its latest rate has no standard error, or one that's at
+  least as large. No other fitted row has a note.
 - If the input is refused, no results are printed, and the exit code is 2. It's 3 exactly when
   writing the results fails. Otherwise it's 1 if a fit failed, and 0 if none did. A run that's ended
   by a closed pipe doesn't return, so its 141 is only tested.

@@ -82,6 +82,32 @@ test "a retreat that leveled off isn't shown as an advance without a warning" wi
   })
 }
 
+const slowing_down = "slowing down: the latest rate is smaller than the mean rate"
+
+// Each is an exact parabola, so rounding errors mustn't decide which side of a rule it's on.
+test "an accelerating row's note goes by its printed rates" with scenarios {
+  (mean, latest, note) = each(
+    (-1.4, -2.4, ""),
+    (-1.4, -0.4, slowing_down),
+    (-1.0, -0.0000004, slowing_down),
+    (-1.0, 0.0000004, slowing_down),
+    (-1.0, 0.0000006, turned_around),
+    (-0.0000004, -2.0, turned_around),
+    (-0.0000006, -2.0, ""),
+    (-0.5, 2.0, turned_around),
+  )
+
+  side = each(-1.0, 1.0)
+  positions = [0.0, 10.0, 20.0, 30.0, 40.0, 50.0].map(t => {
+    side * (mean * t + (latest - mean) * t * (t / 50.0 - 1.0))
+  })
+
+  with_tool(() => {
+    row = run_command("", input: header + decades("p", positions)).stdout.lines()[1]
+    expect row.contains(",accelerating,") and row.ends_with(",{note}")
+  })
+}
+
 test "four rows in three years are reported without a fit" with scenarios {
   expect_rows(
     decades("\"Pier, 007\"", [3.0, 2.0, 1.0]) + "\"Pier, 007\",1990,2.5,1\n",

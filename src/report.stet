@@ -1,6 +1,6 @@
 // Writes the results as CSV, with a row for each transect.
 import csv
-import ./fits { Estimate, Fit, Rates }
+import ./fits { Estimate, Finite, Fit, Rates }
 import ./models { Model }
 import ./selection { Analysis }
 import ./vintages { Vintage }
@@ -67,19 +67,38 @@ fn cells(estimate: Estimate) -> (Text, Text) {
   (number(estimate.value), if estimate.standard_error is some(error) { number(error) } else { "" })
 }
 
+fn as_printed(value: Finite) -> F64 { number(value).to_float() else panic("it's all digits") }
+
+// A parabola may bend either way. This goes by the printed rates, so that a reader can check it.
+fn accelerating_caveat(rates: Rates) -> Text? {
+  mean = as_printed(rates.mean.value)
+  latest = as_printed(rates.latest.value)
+  if latest != 0.0 and (mean == 0.0 or (latest < 0.0) != (mean < 0.0)) {
+    return "turned around: the latest rate runs against the earlier movement"
+  }
+
+  if latest.abs() >= mean.abs() { return none }
+  "slowing down: the latest rate is smaller than the mean rate"
+}
+
 // A saturating curve's latest rate falls exponentially with its bend, and so does that rate's
 // standard error. If the bend is vague, the two can both be tiny, and look like a shoreline known
 // to be still.
-fn caveat(chosen: Fit) -> Text? {
-  if chosen.model != :saturating { return none }
-  latest = chosen.rates.latest
-
+fn saturating_caveat(latest: Estimate) -> Text? {
   // Of the two limits that have no standard error, the straight line always loses to the linear
   // model.
   error = latest.standard_error
     else return "already level at the second vintage: the latest rate is not measured"
   if error < latest.value.abs() { return none }
   "how fast it leveled off is poorly known: the latest rate is less sure than its standard error says"
+}
+
+fn caveat(chosen: Fit) -> Text? {
+  match chosen.model {
+    :linear => none
+    :accelerating => accelerating_caveat(chosen.rates)
+    :saturating => saturating_caveat(chosen.rates.latest)
+  }
 }
 
 fn note_on(chosen: Fit) -> Text {

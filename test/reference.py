@@ -120,6 +120,25 @@ def expected_cells(entries):
     return cells
 
 
+def expected_note(cells):
+    if cells["model"] == "none":
+        return "too few distinct years for any model"
+    mean, latest = round(cells["mean_rate"], 6), round(cells["latest_rate"], 6)
+    notes = []
+    if cells["model"] == "accelerating":
+        if latest != 0 and mean * latest <= 0:
+            notes.append("turned around: the latest rate runs against the earlier movement")
+        elif abs(latest) < abs(mean):
+            notes.append("slowing down: the latest rate is smaller than the mean rate")
+    if cells["model"] == "saturating":
+        if cells["latest_rate_se"] is None:
+            notes.append("already level at the second vintage: the latest rate is not measured")
+        elif cells["latest_rate_se"] >= abs(cells["latest_rate"]):
+            notes.append("how fast it leveled off is poorly known: "
+                         "the latest rate is less sure than its standard error says")
+    return "; ".join(notes)
+
+
 def made_up_transect(rng):
     rate, curve, decay = rng.gauss(-1, 1), rng.gauss(0, 0.02), math.exp(rng.uniform(-5, -1))
     years = [rng.randint(1930, 2025) for _ in range(rng.randint(1, 12))]
@@ -151,11 +170,12 @@ def main():
 
     for row in results:
         expected = expected_cells(transects[row["transect"]])
-        for column in row.keys() - {"transect", "note"}:
+        expected["note"] = expected_note(expected)
+        for column in row.keys() - {"transect"}:
             assert agrees(row[column], expected.get(column)), (column, expected.get(column), row)
 
     kinds = Counter((row["model"], row["note"]) for row in results)
-    assert len(kinds) == 6, f"each model, both caveats and no fit should all come up: {kinds}"
+    assert len(kinds) == 8, f"each model, all four caveats and no fit should all come up: {kinds}"
 
 
 main()
