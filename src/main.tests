@@ -108,6 +108,16 @@ test "an accelerating row's note goes by its printed rates" with scenarios {
   })
 }
 
+const poor_fit = "poor fit: the positions scatter far more than their uncertainties allow"
+
+test "a beach that swings doesn't get the standard errors of a perfect fit" with scenarios {
+  expect_rows(
+    surveys("beach", [202.0, 186.0, 174.0, 174.0, 154.0, 165.0, 167.0, 159.0]),
+    "beach,8,1938,2022,linear,-0.320566,0.145285,-0.320566,0.145285,0.000000,,55.111807,"
+      + "-0.320566,0.145285,61.511807,66.528808,65.961461,{poor_fit}\n",
+  )
+}
+
 test "four rows in three years are reported without a fit" with scenarios {
   expect_rows(
     decades("\"Pier, 007\"", [3.0, 2.0, 1.0]) + "\"Pier, 007\",1990,2.5,1\n",
