@@ -69,31 +69,35 @@ fn cells(estimate: Estimate) -> (Text, Text) {
 
 fn as_printed(value: Finite) -> F64 { number(value).to_float() else panic("it's all digits") }
 
+// The reasons to be careful with a model's latest rate.
+table Caveat    | message: Str {
+  turned_around | "turned around: the latest rate runs against the earlier movement"
+  slowing_down  | "slowing down: the latest rate is smaller than the mean rate"
+  already_level | "already level at the second vintage: the latest rate is not measured"
+  poorly_known  | "how fast it leveled off is poorly known: the latest rate is less sure than its standard error says"
+}
+
+const poor_fit = "poor fit: the positions scatter far more than their uncertainties allow"
+
 // A parabola may bend either way. This goes by the printed rates, so that a reader can check it.
-fn accelerating_caveat(rates: Rates) -> Text? {
+fn accelerating_caveat(rates: Rates) -> Caveat? {
   mean = as_printed(rates.mean.value)
   latest = as_printed(rates.latest.value)
-  if latest != 0.0 and (mean == 0.0 or (latest < 0.0) != (mean < 0.0)) {
-    return "turned around: the latest rate runs against the earlier movement"
-  }
-
-  if latest.abs() >= mean.abs() { return none }
-  "slowing down: the latest rate is smaller than the mean rate"
+  if latest != 0.0 and (mean == 0.0 or (latest < 0.0) != (mean < 0.0)) { return :turned_around }
+  if latest.abs() < mean.abs() { :slowing_down } else { none }
 }
 
 // A saturating curve's latest rate falls exponentially with its bend, and so does that rate's
 // standard error. If the bend is vague, the two can both be tiny, and look like a shoreline known
 // to be still.
-fn saturating_caveat(latest: Estimate) -> Text? {
+fn saturating_caveat(latest: Estimate) -> Caveat? {
   // Of the two limits that have no standard error, the straight line always loses to the linear
   // model.
-  error = latest.standard_error
-    else return "already level at the second vintage: the latest rate is not measured"
-  if error < latest.value.abs() { return none }
-  "how fast it leveled off is poorly known: the latest rate is less sure than its standard error says"
+  error = latest.standard_error else return :already_level
+  if error < latest.value.abs() { none } else { :poorly_known }
 }
 
-fn caveat(chosen: Fit) -> Text? {
+fn caveat(chosen: Fit) -> Caveat? {
   match chosen.model {
     :linear => none
     :accelerating => accelerating_caveat(chosen.rates)
@@ -101,20 +105,20 @@ fn caveat(chosen: Fit) -> Text? {
   }
 }
 
-fn note_on(chosen: Fit) -> Text {
-  claim shows_caveats(result, chosen)
+fn note_on(chosen: Fit, years: Size) -> Text {
+  claim shows_caveats(result, chosen, years)
   claim accelerates_unless_noted(result, chosen)
 
-  caveat(chosen) else ""
+  caveat(chosen)?.message else ""
 }
 
-fn Row.add_chosen(edit self, chosen: Fit) {
+fn Row.add_chosen(edit self, chosen: Fit, years: Size) {
   @model = chosen.model.name
   (@mean_rate, @mean_rate_se) = cells(chosen.rates.mean)
   (@latest_rate, @latest_rate_se) = cells(chosen.rates.latest)
   (@acceleration, @acceleration_se) = cells(chosen.rates.acceleration)
   @chi_square = number(chosen.chi_square)
-  @note = note_on(chosen)
+  @note = note_on(chosen, years)
 }
 
 fn aicc_cell(candidates: [Fit], model: Model) -> Text {
@@ -134,8 +138,9 @@ fn Row.add_candidates(edit self, candidates: [Fit]) {
 
 fn row_of(transect: Transect) -> List<Text> {
   claim shows(result, transect) by {
-    prove if transect.analysis.outcome is :fitted(chosen, _) { shows_chosen(result, chosen) }
-    prove if transect.analysis.outcome is :fitted(_, all) { shows_candidates(result, all) }
+    years = transect.analysis.record.size
+    prove if transect.analysis.outcome is :fitted(chosen, _) { shows_chosen(result, chosen, years) }
+    prove if transect.analysis.outcome is :fitted(_, all) { shows_candidates(result, all, years) }
   }
 
   record = transect.analysis.record
@@ -150,7 +155,7 @@ fn row_of(transect: Transect) -> List<Text> {
     :too_few_years => row.note = "too few distinct years for any model"
     :broke_down(model, reason) => row.note = "the {model.name} fit failed: {reason.message}"
     :fitted(chosen, candidates) => {
-      row.add_chosen(chosen)
+      row.add_chosen(chosen, record.size)
       row.add_candidates(candidates)
     }
   }
@@ -191,41 +196,84 @@ spec fn shows_record(row: [Text], record: [Vintage]) -> Bool {
         and under(row, "last_year") == "{record[record.size - 1].year}"))
 }
 
-spec fn shows_estimate(value: Text?, error: Text?, estimate: Estimate) -> Bool {
-  value == number(estimate.value) and match estimate.standard_error {
-    some(measured) => error == number(measured)
-    none => error == ""
+spec fn spare_years(fit: Fit, years: Size) -> F64 {
+  F64(years - if fit.model == :linear { 2 } else { 3 })
+}
+
+// The standard error of one of this fit's estimates, once the fit's own scatter is allowed for.
+spec fn full_error(estimate: Estimate, fit: Fit, years: Size) -> F64? {
+  given = try estimate.standard_error
+  scatter = fit.chi_square / spare_years(fit, years)
+  if scatter > 1.0 { given * scatter.sqrt() } else { given }
+}
+
+spec fn shows_estimate(
+  value: Text?,
+  error: Text?,
+  estimate: Estimate,
+  fit: Fit,
+  years: Size,
+) -> Bool {
+  opaque
+  value == number(estimate.value) and match full_error(estimate, fit, years) {
+    some(full) if full.is_finite() => error == number(full)
+    else => error == ""
   }
 }
 
-spec fn shows_chosen(row: [Text], chosen: Fit) -> Bool {
+spec fn shows_chosen(row: [Text], chosen: Fit, years: Size) -> Bool {
   Rates { mean, latest, acceleration } = chosen.rates
   under(row, "model") == chosen.model.name
-    and shows_estimate(under(row, "mean_rate"), under(row, "mean_rate_se"), mean)
-    and shows_estimate(under(row, "latest_rate"), under(row, "latest_rate_se"), latest)
-    and shows_estimate(under(row, "acceleration"), under(row, "acceleration_se"), acceleration)
+    and shows_estimate(under(row, "mean_rate"), under(row, "mean_rate_se"), mean, chosen, years)
+    and shows_estimate(
+      under(row, "latest_rate"),
+      under(row, "latest_rate_se"),
+      latest,
+      chosen,
+      years,
+    )
+    and shows_estimate(
+      under(row, "acceleration"),
+      under(row, "acceleration_se"),
+      acceleration,
+      chosen,
+      years,
+    )
     and under(row, "chi_square") == number(chosen.chi_square)
     and under(row, "note") is some(note)
-    and shows_caveats(note, chosen)
+    and shows_caveats(note, chosen, years)
     and accelerates_unless_noted(note, chosen)
 }
 
-spec fn shows_caveats(note: Str, chosen: Fit) -> Bool {
-  opaque
+spec fn caveat_for(chosen: Fit, years: Size) -> Caveat? {
   Rates { mean, latest, .. } = chosen.rates
   match chosen.model {
-    :linear => note == ""
-    :accelerating => number(mean.value).to_float() is some(mean_rate)
-      and number(latest.value).to_float() is some(latest_rate)
-      and shows_trend(note, mean_rate, latest_rate)
-    :saturating =>
-      (note == "") == (latest.standard_error is some(error) and error < latest.value.abs())
+    :linear => none
+    :accelerating =>
+      trend_of(try number(mean.value).to_float(), try number(latest.value).to_float())
+    :saturating => match full_error(latest, chosen, years) {
+      none => :already_level
+      some(error) if error < latest.value.abs() => none
+      else => :poorly_known
+    }
   }
 }
 
-spec fn shows_trend(note: Str, mean: F64, latest: F64) -> Bool {
-  if mean <= 0.0 < latest or latest < 0.0 <= mean { return note.starts_with("turned around") }
-  if latest.abs() < mean.abs() { note.starts_with("slowing down") } else { note == "" }
+spec fn trend_of(mean: F64, latest: F64) -> Caveat? {
+  if mean <= 0.0 < latest or latest < 0.0 <= mean { return :turned_around }
+  if latest.abs() < mean.abs() { :slowing_down } else { none }
+}
+
+spec fn shows_caveats(note: Str, chosen: Fit, years: Size) -> Bool {
+  opaque
+  some(chi_square) = number(chosen.chi_square).to_float() else return false
+  is_poor = chi_square > 4.0 * spare_years(chosen, years)
+  match caveat_for(chosen, years) {
+    some(first) if is_poor => note == "{first.message}; {poor_fit}"
+    some(only) => note == only.message
+    none if is_poor => note == poor_fit
+    none => note == ""
+  }
 }
 
 // A planner may take "accelerating" at its word, unless the note says otherwise.
@@ -244,18 +292,23 @@ spec fn shows_aicc(cell: Text?, model: Model, candidates: [Fit]) -> Bool {
   any fit in candidates { fit.model == model and cell == number(fit.aicc) }
 }
 
-spec fn shows_linear_rate(value: Text?, error: Text?, candidates: [Fit]) -> Bool {
+spec fn shows_linear_rate(value: Text?, error: Text?, candidates: [Fit], years: Size) -> Bool {
   if not candidates.any(fit => fit.model == :linear) { return value == "" and error == "" }
   any fit in candidates {
-    fit.model == :linear and shows_estimate(value, error, fit.rates.mean)
+    fit.model == :linear and shows_estimate(value, error, fit.rates.mean, fit, years)
   }
 }
 
-spec fn shows_candidates(row: [Text], candidates: [Fit]) -> Bool {
+spec fn shows_candidates(row: [Text], candidates: [Fit], years: Size) -> Bool {
   shows_aicc(under(row, "aicc_linear"), :linear, candidates)
     and shows_aicc(under(row, "aicc_accelerating"), :accelerating, candidates)
     and shows_aicc(under(row, "aicc_saturating"), :saturating, candidates)
-    and shows_linear_rate(under(row, "linear_rate"), under(row, "linear_rate_se"), candidates)
+    and shows_linear_rate(
+      under(row, "linear_rate"),
+      under(row, "linear_rate_se"),
+      candidates,
+      years,
+    )
 }
 
 // This lists the columns that may be filled, so that it also covers any that's added later.
@@ -268,11 +321,13 @@ spec fn shows_no_fit(row: [Text]) -> Bool {
 
 spec fn shows(row: [Text], transect: Transect) -> Bool {
   opaque
+  years = transect.analysis.record.size
   row.size == headings.size
     and under(row, "transect") == transect.name
     and shows_record(row, transect.analysis.record)
     and match transect.analysis.outcome {
-      :fitted(chosen, candidates) => shows_chosen(row, chosen) and shows_candidates(row, candidates)
+      :fitted(chosen, candidates) =>
+        shows_chosen(row, chosen, years) and shows_candidates(row, candidates, years)
       :too_few_years | :broke_down(_, _) => shows_no_fit(row)
     }
 }

@@ -110,6 +110,10 @@ def expected_cells(entries):
         if n < k + 2:
             continue
         fit = model(points, points[-1][0])
+        scatter = fit["chi_square"] / (n - k)
+        for column in ("mean_rate_se", "latest_rate_se", "acceleration_se"):
+            if fit[column] is not None and scatter > 1:
+                fit[column] *= scatter.sqrt()
         aicc = fit["chi_square"] + 2 * k + Decimal(2 * k * (k + 1)) / (n - k - 1)
         cells["aicc_" + name] = aicc
         if model is linear:
@@ -136,10 +140,13 @@ def expected_note(cells):
         elif cells["latest_rate_se"] >= abs(cells["latest_rate"]):
             notes.append("how fast it leveled off is poorly known: "
                          "the latest rate is less sure than its standard error says")
+    if round(cells["chi_square"], 6) > 4 * (cells["vintages"] - PARAMETER_COUNTS[cells["model"]]):
+        notes.append("poor fit: the positions scatter far more than their uncertainties allow")
     return "; ".join(notes)
 
 
-def made_up_transect(rng):
+def made_up_transect(rng, swing):
+    """The positions stray by `swing` times their uncertainties."""
     rate, curve, decay = rng.gauss(-1, 1), rng.gauss(0, 0.02), math.exp(rng.uniform(-5, -1))
     years = [rng.randint(1930, 2025) for _ in range(rng.randint(1, 12))]
     shape = rng.choice([lambda t: rate * t, lambda t: rate * t + curve * t * t,
@@ -147,7 +154,7 @@ def made_up_transect(rng):
     entries = []
     for year in years + rng.sample(years, len(years) // 4):
         uncertainty = rng.uniform(0.2, 8)
-        position = 300 + shape(year - min(years)) + rng.gauss(0, uncertainty)
+        position = 300 + shape(year - min(years)) + rng.gauss(0, swing * uncertainty)
         entries.append((year, f"{position:.2f}", f"{uncertainty:.2f}"))
     return entries
 
@@ -160,7 +167,7 @@ def agrees(found, expected):
 
 def main():
     rng = random.Random(int(os.environ.get("SEED", 1)))
-    transects = {f"T{i}": made_up_transect(rng) for i in range(150)}
+    transects = {f"T{i}": made_up_transect(rng, 1 if i < 150 else 3) for i in range(300)}
     rows = [f"{name},{year},{y},{u}\n" for name, entries in transects.items() for year, y, u in entries]
     rng.shuffle(rows)
     output = subprocess.run([os.environ["PROGRAM"]], capture_output=True, text=True, check=True,
@@ -175,7 +182,7 @@ def main():
             assert agrees(row[column], expected.get(column)), (column, expected.get(column), row)
 
     kinds = Counter((row["model"], row["note"]) for row in results)
-    assert len(kinds) == 8, f"each model, all four caveats and no fit should all come up: {kinds}"
+    assert len(kinds) == 15, f"no fit, and each model and caveat with and without a poor fit: {kinds}"
 
 
 main()
