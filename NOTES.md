@@ -14,6 +14,9 @@
 7. Bad input, or a fit that broke down, never comes out looking like a rate.
 8. An `accelerating` row that isn't noted as turned around or slowing down has a latest rate at least
    as large as its mean rate, and never in the opposite direction.
+9. No standard error is smaller than the given uncertainties imply, or than the scatter about its own
+   model implies.
+10. Scatter widens standard errors and adds notes, and changes nothing else.
 
 ## Other rules
 - Years are whole numbers. One such as 1998.5 is refused, and not rounded.
@@ -34,7 +37,10 @@
   fails if a position is over 1e12 times the smallest uncertainty away from the first position, or
   the years span over a million, since too few digits would be left.
 - A saturating fit gets a warning in `note` if its latest rate has no standard error, or one that's
-  at least as large as the rate.
+  at least as large as the rate once it's widened.
+- A standard error that widening takes past the largest number, about 1.8e308, is left empty. The
+  fit doesn't fail, because of rule 10.
+- A note on a fitted row doesn't change the exit code.
 - One bad or empty cell in a column that's read refuses the whole file, with its line and column. A
   misplaced quote in any column does too, and is reported first, with just its line.
 - Rows that are wholly blank are skipped, however many cells they have, and even above the header.

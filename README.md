@@ -57,8 +57,13 @@ Before arguing from these numbers:
   baseline on land, retreat is negative.
 - Numbers are printed to six decimal places, which suits meters or feet. In kilometers or degrees, a
   small acceleration or standard error may show as 0.000000.
-- A standard error assumes that the chosen model and the given uncertainties are right. If
-  `chi_square` is far above `vintages`, they aren't, and the standard errors are too small.
+- Standard errors allow for scatter. A fit's scatter is its chi-square divided by (vintages −
+  parameters), where the line has 2 parameters and either curve has 3. If that's over 1, the fit's
+  standard errors are multiplied by its square root. They're never narrowed. `linear_rate_se` goes
+  by the line's own scatter. They still assume that the model has the right shape, and that the
+  surveys' errors are independent.
+- If `chi_square` is over 4 × (vintages − parameters), `note` ends with a warning of a `poor fit`.
+  The model is still chosen by the uncertainties as given.
 - Rows that were pasted twice make a result look surer than it is, with no warning, since each
   counts as a second measurement. Doubling every row can make the standard errors 29% smaller.
 - A huge uncertainty doesn't take a row out. Its year still counts as a vintage, and if it's the
@@ -86,22 +91,26 @@ Proved, from the rows that were read to the text that's printed, for every run t
   distinct years, rounded to six places.
 - If a model is chosen, every model that qualifies was compared, and none has a lower AICc. A tie
   goes to the linear model, and then to the accelerating one.
-- The printed `model` is the chosen one, and the rates, standard errors and `chi_square` are its
-  own. `linear_rate` is the linear model's, and each AICc is in its own model's column.
+- The printed `model` is the chosen one, and the rates and `chi_square` are its own, whatever the
+  scatter. `linear_rate` is the linear model's, and each AICc is in its own model's column.
+- Each standard error is its own fit's, widened by that fit's scatter as above, and never narrowed.
+  It's empty only if the fit gave none, or if widening overflows.
 - A transect without a fit has a note, and no rate, standard error, chi-square or AICc.
 - An accelerating row is noted as turned around or slowing down by the rule above. With neither
   note, its latest rate is at least as large as its mean rate, and never in the opposite direction.
-- A saturating row has a note exactly when its latest rate has no standard error, or one that's at
-  least as large. No other fitted row has a note.
+- A saturating row is warned about its latest rate exactly when that has no standard error, or a
+  widened one that's at least as large.
+- A row's note ends with `poor fit` exactly when its printed `chi_square` is over the limit above.
+  A fitted row has no notes but these.
 - If the input is refused, no results are printed, and the exit code is 2. It's 3 exactly when
   writing the results fails. Otherwise it's 1 if a fit failed, and 0 if none did. A run that's ended
   by a closed pipe doesn't return, so its 141 is only tested.
 
 The proofs take each fit as it comes, so they would still hold if its numbers were wrong, or if it
 failed needlessly. These are only tested:
-- The weighted averages, and each fit's chi-square, rates and standard errors. They're compared with
-  cases worked by hand, with textbook formulas on generated data, and with an independent 80-digit
-  version in test/reference.py.
+- The weighted averages, and each fit's chi-square, rates and standard errors before widening.
+  They're compared with cases worked by hand, with textbook formulas on generated data, and with an
+  independent 80-digit version in test/reference.py.
 - That the search finds the best saturating curve, and that a curve only wins by fitting better than
   the line.
 - That fits of ordinary data don't fail, and that those past the limits in NOTES.md do.

@@ -40,7 +40,7 @@ test "a parabola, with every model's AICc" with scenarios {
   expect_rows(
     decades("b", [100.0, 96.0, 84.0, 64.0, 36.0]),
     "b,5,1980,2020,accelerating,-1.600000,0.063246,-3.200000,0.222967,-0.080000,0.010690,0.000000,"
-      + "-1.600000,0.063246,66.000000,30.000000,86.000000,\n",
+      + "-1.600000,0.273252,66.000000,30.000000,86.000000,\n",
   )
 }
 
@@ -48,7 +48,7 @@ test "a jump is flagged, and its zeros have no sign" with scenarios {
   expect_rows(
     decades("c", [50.0, 19.0, 20.0, 21.0, 20.0]),
     "c,5,1980,2020,saturating,-0.750000,0.055902,0.000000,,0.000000,,0.500000,"
-      + "-0.580000,0.063246,106.400000,62.114286,30.500000,"
+      + "-0.580000,0.358515,106.400000,62.114286,30.500000,"
       + "already level at the second vintage: the latest rate is not measured\n",
   )
 }
@@ -74,15 +74,43 @@ fn surveys(name: Str, positions: [F64; 8]) -> Text {
 const turned_around = "turned around: the latest rate runs against the earlier movement"
 
 test "a retreat that leveled off isn't shown as an advance without a warning" with scenarios {
-  with_tool(() => {
-    cove = surveys("cove", [279.0, 245.0, 222.0, 204.0, 208.0, 204.0, 204.0, 204.0])
-    row = run_command("", input: header + cove).stdout.lines()[1]
-    expect row.contains(",accelerating,-0.811787,0.083291,0.217407,0.095406,")
-    expect row.ends_with(",{turned_around}")
-  })
+  expect_rows(
+    surveys("cove", [279.0, 245.0, 222.0, 204.0, 208.0, 204.0, 204.0, 204.0]),
+    "cove,8,1938,2022,accelerating,-0.811787,0.083291,0.217407,0.095406,0.024505,0.003586,"
+      + "4.885759,-0.346311,0.140564,57.988253,16.885759,17.057080,{turned_around}\n",
+  )
 }
 
 const slowing_down = "slowing down: the latest rate is smaller than the mean rate"
+
+// A vintage every ten years from 1970 to 2020, each with an uncertainty of 1.
+fn since_1970(name: Str, positions: [F64; 6]) -> Text {
+  List.filled_by(6, at => "{name},{1970 + 10 * at},{positions[at]},1\n").join("")
+}
+
+test "each way that a parabola bends, with the line's error from the line's own scatter"
+    with scenarios {
+  expect_rows(
+    since_1970("slowing", [200.0, 178.0, 160.0, 146.0, 136.0, 130.0])
+      + since_1970("building", [130.0, 152.0, 170.0, 184.0, 194.0, 200.0])
+      + since_1970("stopped", [150.0, 132.0, 118.0, 108.0, 102.0, 100.0])
+      + since_1970("back", [100.0, 116.0, 124.0, 124.0, 116.0, 100.0])
+      + since_1970("early", [100.0, 106.0, 106.0, 100.0, 88.0, 70.0])
+      + since_1970("faster", [200.0, 194.0, 184.0, 170.0, 152.0, 130.0]),
+    "slowing,6,1970,2020,accelerating,-1.400000,0.023905,-0.400000,0.085252,0.040000,0.003273,"
+      + "0.000000,-1.400000,0.146059,157.333333,18.000000,20.264614,{slowing_down}\n"
+      + "building,6,1970,2020,accelerating,1.400000,0.023905,0.400000,0.085252,-0.040000,0.003273,"
+      + "0.000000,1.400000,0.146059,157.333333,18.000000,20.264614,{slowing_down}\n"
+      + "stopped,6,1970,2020,accelerating,-1.000000,0.023905,0.000000,0.085252,0.040000,0.003273,"
+      + "0.000000,-1.000000,0.146059,157.333333,18.000000,22.286333,{slowing_down}\n"
+      + "back,6,1970,2020,accelerating,0.000000,0.023905,-2.000000,0.085252,-0.080000,0.003273,"
+      + "0.000000,0.000000,0.292119,605.333333,18.000000,402.000000,{turned_around}\n"
+      + "early,6,1970,2020,accelerating,-0.600000,0.023905,-2.100000,0.085252,-0.060000,0.003273,"
+      + "0.000000,-0.600000,0.219089,344.000000,18.000000,354.000000,\n"
+      + "faster,6,1970,2020,accelerating,-1.400000,0.023905,-2.400000,0.085252,-0.040000,0.003273,"
+      + "0.000000,-1.400000,0.146059,157.333333,18.000000,167.333333,\n",
+  )
+}
 
 // Each is an exact parabola, so rounding errors mustn't decide which side of a rule it's on.
 test "an accelerating row's note goes by its printed rates" with scenarios {
@@ -115,6 +143,46 @@ test "a beach that swings doesn't get the standard errors of a perfect fit" with
     surveys("beach", [202.0, 186.0, 174.0, 174.0, 154.0, 165.0, 167.0, 159.0]),
     "beach,8,1938,2022,linear,-0.320566,0.145285,-0.320566,0.145285,0.000000,,55.111807,"
       + "-0.320566,0.145285,61.511807,66.528808,65.961461,{poor_fit}\n",
+  )
+}
+
+test "an error is never narrowed, and a fit is only poor if it's over the limit" with scenarios {
+  expect_rows(
+    since_1970("close", [100.0, 95.0, 90.0, 85.0, 80.0, 75.0])
+      + since_1970("edge", [102.0, 93.0, 90.0, 85.0, 78.0, 77.0])
+      + since_1970("over", [102.1, 92.9, 90.0, 85.0, 77.9, 77.1]),
+    "close,6,1970,2020,linear,-0.500000,0.023905,-0.500000,0.023905,0.000000,,"
+      + "0.000000,-0.500000,0.023905,8.000000,18.000000,18.000000,\n"
+      + "edge,6,1970,2020,linear,-0.500000,0.047809,-0.500000,0.047809,0.000000,,"
+      + "16.000000,-0.500000,0.047809,24.000000,27.142857,27.124011,\n"
+      + "over,6,1970,2020,linear,-0.500000,0.050200,-0.500000,0.050200,0.000000,,"
+      + "17.640000,-0.500000,0.050200,25.640000,28.080000,28.057075,{poor_fit}\n",
+  )
+}
+
+// The line misses four of the positions by `miss`, and the limit is 16.
+test "a poor fit goes by the printed chi-square" with scenarios {
+  (chi_square, printed, note) =
+    each((16.0000004, "16.000000", ""), (16.0000006, "16.000001", poor_fit))
+  miss = (chi_square / 4.0).sqrt()
+  input = header + since_1970("edge", [miss, -miss, 0.0, 0.0, -miss, miss])
+  with_tool(() => {
+    row = run_command("", input: input).stdout.lines()[1]
+    expect row.contains(",,{printed},") and row.ends_with(",{note}")
+  })
+}
+
+const poorly_known = "how fast it leveled off is poorly known: "
+  + "the latest rate is less sure than its standard error says"
+
+test "a curve's warning goes by its widened error, and a poor fit is noted last" with scenarios {
+  expect_rows(
+    surveys("swing", [280.0, 230.0, 223.0, 206.0, 197.0, 202.0, 210.0, 209.0])
+      + surveys("groin", [273.0, 237.0, 216.0, 217.0, 208.0, 201.0, 210.0, 203.0]),
+    "swing,8,1938,2022,accelerating,-0.686486,0.209587,0.633287,0.240074,0.031423,0.009023,"
+      + "31.659811,-0.089588,0.203810,114.856756,43.659811,61.238135,{turned_around}; {poor_fit}\n"
+      + "groin,8,1938,2022,saturating,-0.800214,0.317644,-0.098124,0.119606,0.003903,0.002687,"
+      + "42.277429,-0.361026,0.157486,71.156930,60.239334,54.277429,{poorly_known}; {poor_fit}\n",
   )
 }
 

@@ -63,8 +63,28 @@ fn number(value: F64) -> Text {
   if text.to_float() == 0.0 { text.trim_prefix("-") } else { text }
 }
 
-fn cells(estimate: Estimate) -> (Text, Text) {
-  (number(estimate.value), if estimate.standard_error is some(error) { number(error) } else { "" })
+// `years` is the count of distinct years, here and below.
+fn degrees_of_freedom(fit: Fit, years: Size) -> F64 { F64(years - fit.model.parameter_count) }
+
+// A fit's standard errors come from the given uncertainties, but beaches often swing by more. This
+// is allowed for only here, so that it can't change a fit or the choice of model.
+fn widened_error(estimate: Estimate, fit: Fit, years: Size) -> F64? {
+  claim if fits.qualifies(fit.model, years)
+      and estimate.standard_error is some(given)
+      and given >= 0.0 {
+    result is some(widened) and widened >= given
+  }
+
+  error = try estimate.standard_error
+  scatter = fit.chi_square / degrees_of_freedom(fit, years)
+  if scatter > 1.0 { error * scatter.sqrt() } else { error }
+}
+
+fn cells(estimate: Estimate, fit: Fit, years: Size) -> (Text, Text) {
+  claim shows_estimate(result.0, result.1, estimate, fit, years)
+
+  error = widened_error(estimate, fit, years)
+  (number(estimate.value), if error is some(size) and size.is_finite() { number(size) } else { "" })
 }
 
 fn as_printed(value: Finite) -> F64 { number(value).to_float() else panic("it's all digits") }
@@ -90,33 +110,35 @@ fn accelerating_caveat(rates: Rates) -> Caveat? {
 // A saturating curve's latest rate falls exponentially with its bend, and so does that rate's
 // standard error. If the bend is vague, the two can both be tiny, and look like a shoreline known
 // to be still.
-fn saturating_caveat(latest: Estimate) -> Caveat? {
+fn saturating_caveat(fit: Fit, years: Size) -> Caveat? {
+  latest = fit.rates.latest
+
   // Of the two limits that have no standard error, the straight line always loses to the linear
   // model.
-  error = latest.standard_error else return :already_level
+  error = widened_error(latest, fit, years) else return :already_level
   if error < latest.value.abs() { none } else { :poorly_known }
-}
-
-fn caveat(chosen: Fit) -> Caveat? {
-  match chosen.model {
-    :linear => none
-    :accelerating => accelerating_caveat(chosen.rates)
-    :saturating => saturating_caveat(chosen.rates.latest)
-  }
 }
 
 fn note_on(chosen: Fit, years: Size) -> Text {
   claim shows_caveats(result, chosen, years)
   claim accelerates_unless_noted(result, chosen)
 
-  caveat(chosen)?.message else ""
+  caveat = match chosen.model {
+    :linear => none
+    :accelerating => accelerating_caveat(chosen.rates)
+    :saturating => saturating_caveat(chosen, years)
+  }
+
+  is_poor = as_printed(chosen.chi_square) > 4.0 * degrees_of_freedom(chosen, years)
+  first = caveat else return if is_poor { poor_fit } else { "" }
+  if is_poor { "{first.message}; {poor_fit}" } else { first.message }
 }
 
 fn Row.add_chosen(edit self, chosen: Fit, years: Size) {
   @model = chosen.model.name
-  (@mean_rate, @mean_rate_se) = cells(chosen.rates.mean)
-  (@latest_rate, @latest_rate_se) = cells(chosen.rates.latest)
-  (@acceleration, @acceleration_se) = cells(chosen.rates.acceleration)
+  (@mean_rate, @mean_rate_se) = cells(chosen.rates.mean, chosen, years)
+  (@latest_rate, @latest_rate_se) = cells(chosen.rates.latest, chosen, years)
+  (@acceleration, @acceleration_se) = cells(chosen.rates.acceleration, chosen, years)
   @chi_square = number(chosen.chi_square)
   @note = note_on(chosen, years)
 }
@@ -127,12 +149,12 @@ fn aicc_cell(candidates: [Fit], model: Model) -> Text {
   if candidates.first_where(fit => fit.model == model) is some(fit) { number(fit.aicc) } else { "" }
 }
 
-fn Row.add_candidates(edit self, candidates: [Fit]) {
+fn Row.add_candidates(edit self, candidates: [Fit], years: Size) {
   @aicc_linear = aicc_cell(candidates, :linear)
   @aicc_accelerating = aicc_cell(candidates, :accelerating)
   @aicc_saturating = aicc_cell(candidates, :saturating)
   if candidates.first_where(fit => fit.model == :linear) is some(line) {
-    (@linear_rate, @linear_rate_se) = cells(line.rates.mean)
+    (@linear_rate, @linear_rate_se) = cells(line.rates.mean, line, years)
   }
 }
 
@@ -156,7 +178,7 @@ fn row_of(transect: Transect) -> List<Text> {
     :broke_down(model, reason) => row.note = "the {model.name} fit failed: {reason.message}"
     :fitted(chosen, candidates) => {
       row.add_chosen(chosen, record.size)
-      row.add_candidates(candidates)
+      row.add_candidates(candidates, record.size)
     }
   }
 
