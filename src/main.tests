@@ -223,6 +223,31 @@ test "bad input exits with 2, and prints no rates" with scenarios {
   })
 }
 
+test "a joined table is fitted, though it repeats headings that aren't read" with scenarios {
+  input = "id,transect,year,position,uncertainty,source,ID,source\n"
+    + "1,spit,1955,96.3,5,photo,1,lidar\n"
+    + "2,spit,1988,81.5,3,photo,2,lidar\n"
+    + "3,spit,2004,72,1.5,photo,3,lidar\n"
+    + "4,spit,2004,72,1.5,photo,4,lidar\n"
+    + "5,spit,2021,65.2,0.5,photo,5,lidar\n"
+  with_tool(() => {
+    expect run_command("", input: input) == CommandResult {
+      stdout: output_header
+        + "spit,4,1955,2021,linear,-0.446652,0.046569,-0.446652,0.046569,0.000000,,0.891542,"
+        + "-0.446652,0.046569,16.891542,,,\n",
+    }
+  })
+}
+
+test "a repeat of a heading that's read is refused by name" with scenarios {
+  with_tool(() => {
+    expect run_command(
+      "",
+      input: "transect,year,position,uncertainty,Year\nspit,1955,96.3,5,1956\n",
+    ) == refusal("the header has more than one column called year")
+  })
+}
+
 test "a second file is refused, and not ignored" with scenarios {
   with_tool(() => {
     expect run_command("in.csv in.csv")
