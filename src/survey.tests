@@ -132,6 +132,51 @@ test "two columns with one heading are refused" {
   ) fails csv.ParseError { line: 1, kind: :duplicate_column }
 }
 
+// Headings that another table may bring, as they're written in the file.
+table Heading | text: Str               | repeats: Str {
+  id          | "id"                    | ""
+  upper_id    | " ID"                   | ""
+  empty       | ""                      | ""
+  quoted      | "\"id\""                | ""
+  two_lines   | "\"a, \"\"b\"\"\r\nc\"" | ""
+  near_miss   | "year 2"                | ""
+  transect    | "TRANSECT"              | "transect"
+  year        | "year"                  | "year"
+  position    | "\"Position\""          | "position"
+  uncertainty | " uncertainty\t"        | "uncertainty"
+}
+
+test "other columns make no difference, unless one repeats a heading that's read" (
+  others: List<(Heading, u8)>,
+  above: Blank,
+) {
+  var headings = header.trim().split(',').map(name => Text(name))
+  var cells: List<Text> = ["a", "1990", "1", "5"], repeated = List<Text>()
+  allows_repeats = each(false, true)
+  for (other, place) in others {
+    if other.repeats != "" {
+      if not allows_repeats { continue }
+      repeated.push("the header has more than one column called {other.repeats}")
+    }
+
+    at = Int(place) % (headings.size + 1)
+    headings.insert(at, other.text)
+    cells.insert(at, "7")
+  }
+
+  start = each("", "\u{feff}") + each("", "{above.text}\n")
+  text = start + "{headings.join(",")}\n{cells.join(",")}\n"
+  if not repeated.is_empty() {
+    expect repeated.has(complaint(text))
+    return
+  }
+
+  expect read_rows(text) == [Row { transect: "a", year: 1990, position: 1.0, uncertainty: 5.0 }]
+  expect read_rows(text + "a\n") fails csv.ParseError(e)
+    and e.kind == :wrong_cell_count
+    and e.line == text.count("\n") + 1
+}
+
 test "a no-break space after a name doesn't quietly start another transect" {
   expect complaint(header + "bluff,2004,159.8,1.5\nbluff\u{a0},2021,132.3,0.5\n")
     == "transect: looks like the name on line 2 but is typed differently, on line 3"
