@@ -1,8 +1,7 @@
 # Notes
 
 ## Open questions about the spec
-- **Should a repeated heading matter on a column that's ignored?** It refuses the file. The
-  alternative is to refuse only a repeat of one of the four columns that are read.
+None.
 
 ## Rules that must always hold
 1. No model is fitted to a transect with fewer distinct years than its parameter count plus two.

@@ -23,8 +23,9 @@ With no file, or with `-`, it reads standard input. The input is UTF-8 CSV:
 
 `year` is a whole number, `position` is the distance from the baseline, and `uncertainty` is one
 standard deviation, in the same unit. Rows and columns may be in any order. Other columns are
-ignored, but no heading may be repeated. A transect's entries of one year are merged, with weights
-of 1 / uncertainty². Two names that differ only invisibly, such as by a no-break space, are refused.
+ignored, and may share a heading, but a repeat of one of these four, in any case of letters, is
+refused. A transect's entries of one year are merged, with weights of 1 / uncertainty². Two names
+that differ only invisibly, such as by a no-break space, are refused.
 
 It exits with 0 if all went well, 1 if a transect's fit failed (the rest are still printed), 2 for
 bad input (no results are printed), and 3 if the output couldn't be written. If a program that's

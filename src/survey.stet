@@ -16,6 +16,12 @@ MissingColumn is Shown {
   fn text(self) -> LogLine { "the header has no column called {@name}" }
 }
 
+pub data RepeatedColumn { name: Text }
+
+RepeatedColumn is Shown {
+  fn text(self) -> LogLine { "the header has more than one column called {@name}" }
+}
+
 // The first row that has a name with a given appearance.
 data Spelling { name: Text, line: Int }
 
@@ -54,6 +60,27 @@ fn clear_blank_rows(text: Str) -> Text {
   cleared
 }
 
+fn column_name(heading: Str) -> Text { heading.trim().lower_ascii() }
+
+// A named reader refuses any repeated heading, so this puts its column's number before each one
+// that isn't read. The rest of it stays, since a line break in it counts toward later line numbers.
+fn number_unread_headings(text: Str) -> Text {
+  var reader = csv.reader(text, ','), changes = List<csv.Change>(), found = Set<Text>()
+  if not reader.next() { return text }
+  wanted = csv.column_names<Row>()
+  for at, heading in reader.row {
+    name = column_name(heading)
+    if found.has(name) { fail RepeatedColumn { name } }
+    if wanted.has(name) {
+      found.add(name)
+    } else {
+      changes.push(:set(reader.row_number, at, "{at} {heading}"))
+    }
+  }
+
+  csv.with_changes(text, csv.Writer.for_programs(','), changes)
+}
+
 pub fn read_rows(text: Str) -> List<Row> {
   // A transect is never split by a difference in its name that nobody can see.
   claim if succeeds {
@@ -64,9 +91,9 @@ pub fn read_rows(text: Str) -> List<Row> {
     }
   }
 
-  cleared = clear_blank_rows(text)
-  var reader = csv.named_reader(cleared, ','), rows = List<Row>()
-  reader.rename_columns(name => name.trim().lower_ascii())
+  table = number_unread_headings(clear_blank_rows(text))
+  var reader = csv.named_reader(table, ','), rows = List<Row>()
+  reader.rename_columns(column_name)
 
   // Decoding would only notice this if the file had a row.
   for name in csv.column_names<Row>() {

@@ -129,7 +129,7 @@ test "every row is read as it was written, even if it's an exact repeat" (sample
 test "two columns with one heading are refused" {
   expect read_rows(
     "transect,year,position,uncertainty,{each("year", " Year")}\n"
-  ) fails csv.ParseError { line: 1, kind: :duplicate_column }
+  ) fails RepeatedColumn { name: "year" }
 }
 
 // Headings that another table may bring, as they're written in the file.
