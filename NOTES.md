@@ -11,10 +11,10 @@ None.
 5. Each model is judged by its best fit, with each position weighted by its own uncertainty.
 6. A transect's result doesn't depend on the order of the rows, or on any other transect.
 7. Bad input, or a fit that broke down, never comes out looking like a rate.
-8. An `accelerating` row that isn't noted as turned around or slowing down has a latest rate at least
-   as large as its mean rate, and never in the opposite direction.
-9. No standard error is smaller than the given uncertainties imply, or than the scatter about its own
-   model implies.
+8. An `accelerating` row that isn't noted as turned around or slowing down has a latest rate at
+   least as large as its mean rate, and never in the opposite direction.
+9. No standard error is smaller than the given uncertainties imply, or than the scatter about its
+   own model implies.
 10. Scatter widens standard errors and adds notes, and changes nothing else.
 
 ## Other rules

@@ -49,7 +49,7 @@ The output is CSV, with a row for each transect. These are some of the example's
 | `latest_rate`, `acceleration` | Its rate and its acceleration in the last year |
 | `chi_square` | Its sum of squared residuals, each divided by its uncertainty first |
 | `linear_rate` | The linear model's rate, whichever was chosen, for comparison |
-| `…_se` | The standard error of the column before it. It's empty if the value isn't measured |
+| `…_se` | The standard error of the column before it. It's empty if the value isn't measured, or if it's too large for a number |
 | `aicc_…` | χ² + 2p + 2p(p + 1) / (n − p − 1), for p parameters and n years. It's empty if n is too small |
 | `note` | Why there's no fit, or why to be careful with this one |
 
@@ -71,9 +71,10 @@ Before arguing from these numbers:
   first or the last, a curve's rates are extrapolated to it. Delete the row instead.
 - AICc values within about 2 of each other are a close call.
 - The accelerating model bends either way, so `note` says when it isn't speeding up. Going by the
-  printed rates, it's `turned around` if `latest_rate` isn't zero, and `mean_rate` is zero or has the
-  other sign. Otherwise it's `slowing down` if `latest_rate` is the smaller in size. A parabola can't
-  level off, so a retreat that has only stopped may show as turned around.
+  printed rates, it's `turned around` if `latest_rate` isn't zero, and `mean_rate` is zero or has
+  the other sign. Otherwise it's `slowing down` if `latest_rate` is the smaller in size. A parabola
+  can't level off, so a retreat that has only stopped may show as turned around. One that turned
+  early gets no note, if `mean_rate` already runs the new way.
 - A shoreline that moved between its first two vintages and then stayed put is reported as
   saturating. The data can't say how fast it stopped, so `note` warns about its latest rate.
 

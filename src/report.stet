@@ -80,6 +80,7 @@ fn widened_error(estimate: Estimate, fit: Fit, years: Size) -> F64? {
   if scatter > 1.0 { error * scatter.sqrt() } else { error }
 }
 
+// An error that overflows as it's widened is left out, since scatter mustn't fail a fit.
 fn cells(estimate: Estimate, fit: Fit, years: Size) -> (Text, Text) {
   claim shows_estimate(result.0, result.1, estimate, fit, years)
 
