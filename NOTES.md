@@ -1,7 +1,9 @@
 # Notes
 
 ## Open questions about the spec
-None.
+- How close is a tie for `setback_from`? The ticket doesn't say. For now it's under 0.0000005, half
+  of the last printed place, so that rounding errors don't decide one. So a row says `last_vintage`
+  whenever its `setback_distance` is below that. The line itself is still the most landward of all.
 
 ## Rules that must always hold
 1. No model is fitted to a transect with fewer distinct years than its parameter count plus two.
@@ -15,7 +17,14 @@ None.
    least as large as its mean rate, and never in the opposite direction.
 9. No standard error is smaller than the given uncertainties imply, or than the scatter about its
    own model implies.
-10. Scatter widens standard errors and adds notes, and changes nothing else.
+10. Scatter widens standard errors and adds notes. It changes nothing else but the setback line,
+    which uses the widened errors, and which it never moves seaward.
+11. A setback line is never seaward of the last vintage, or of where any contender puts the shore in
+    any year from then to the horizon.
+12. Of two horizons that both give a transect a line, the later never gives a smaller
+    `setback_distance`.
+13. Asking for a horizon changes no old column but `note`, and a transect without a fit never gets a
+    line.
 
 ## Other rules
 - Years are whole numbers. One such as 1998.5 is refused, and not rounded.
@@ -39,6 +48,10 @@ None.
   at least as large as the rate once it's widened.
 - A standard error that widening takes past the largest number, about 1.8e308, is left empty. The
   fit doesn't fail, because of rule 10.
+- A row gets `no projection: the numbers are too large` if its setback distance is past that number,
+  or if in any year up to the horizon a contender's position, widened error or moved position is.
+  That holds even on the seaward side. A horizon that's out of range is noted instead of this.
+- If `--horizon` or `--baseline` is given twice, the last one counts.
 - A note on a fitted row doesn't change the exit code.
 - One bad or empty cell in a column that's read refuses the whole file, with its line and column. A
   misplaced quote in any column does too, and is reported first, with just its line.
