@@ -1,7 +1,7 @@
 // The three curves that a shoreline may follow.
 //
 // Time is measured as progress through a transect's record, from 0 at its first vintage to 1 at its
-// last. That keeps the fits well conditioned, whatever the calendar years are.
+// last, and on from there. That keeps the fits well conditioned, whatever the calendar years are.
 import extra/dual { Elementary }
 
 // These are in order of parameter count.
@@ -28,6 +28,11 @@ const series_limit = 1e-5
 fn share_left<T: Elementary>(bend: T, progress: F64) -> T {
   time_left = 1.0 - progress
   if bend.real().abs() >= series_limit {
+    // These are the same formula, but each would overflow on the other's side of the last vintage.
+    if time_left < 0.0 {
+      return -(-bend).exp() * (bend * time_left).expm1() / (-bend).expm1()
+    }
+
     return (bend * -progress).exp() * (bend * -time_left).expm1() / (-bend).expm1()
   }
 
