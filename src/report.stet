@@ -2,6 +2,7 @@
 import csv
 import ./fits { Estimate, Finite, Fit, Rates }
 import ./models { Model }
+import ./scatter
 import ./selection { Analysis }
 import ./vintages { Vintage }
 
@@ -63,28 +64,12 @@ fn number(value: F64) -> Text {
   if text.to_float() == 0.0 { text.trim_prefix("-") } else { text }
 }
 
-// `years` is the count of distinct years, here and below.
-fn degrees_of_freedom(fit: Fit, years: Size) -> F64 { F64(years - fit.model.parameter_count) }
-
-// A fit's standard errors come from the given uncertainties, but beaches often swing by more. This
-// is allowed for only here, so that it can't change a fit or the choice of model.
-fn widened_error(estimate: Estimate, fit: Fit, years: Size) -> F64? {
-  claim if fits.qualifies(fit.model, years)
-      and estimate.standard_error is some(given)
-      and given >= 0.0 {
-    result is some(widened) and widened >= given
-  }
-
-  error = try estimate.standard_error
-  scatter = fit.chi_square / degrees_of_freedom(fit, years)
-  if scatter > 1.0 { error * scatter.sqrt() } else { error }
-}
-
-// An error that overflows as it's widened is left out, since scatter mustn't fail a fit.
+// An error that overflows as it's widened is left out, since scatter mustn't fail a fit. `years` is
+// the count of distinct years, here and below.
 fn cells(estimate: Estimate, fit: Fit, years: Size) -> (Text, Text) {
   claim shows_estimate(result.0, result.1, estimate, fit, years)
 
-  error = widened_error(estimate, fit, years)
+  error = scatter.widened_error(estimate, fit, years)
   (number(estimate.value), if error is some(size) and size.is_finite() { number(size) } else { "" })
 }
 
@@ -116,7 +101,7 @@ fn saturating_caveat(fit: Fit, years: Size) -> Caveat? {
 
   // Of the two limits that have no standard error, the straight line always loses to the linear
   // model.
-  error = widened_error(latest, fit, years) else return :already_level
+  error = scatter.widened_error(latest, fit, years) else return :already_level
   if error < latest.value.abs() { none } else { :poorly_known }
 }
 
@@ -130,7 +115,7 @@ fn note_on(chosen: Fit, years: Size) -> Text {
     :saturating => saturating_caveat(chosen, years)
   }
 
-  is_poor = as_printed(chosen.chi_square) > 4.0 * degrees_of_freedom(chosen, years)
+  is_poor = as_printed(chosen.chi_square) > 4.0 * scatter.degrees_of_freedom(chosen, years)
   first = caveat else return if is_poor { poor_fit } else { "" }
   if is_poor { "{first.message}; {poor_fit}" } else { first.message }
 }
@@ -219,17 +204,6 @@ spec fn shows_record(row: [Text], record: [Vintage]) -> Bool {
         and under(row, "last_year") == "{record[record.size - 1].year}"))
 }
 
-spec fn spare_years(fit: Fit, years: Size) -> F64 {
-  F64(years - if fit.model == :linear { 2 } else { 3 })
-}
-
-// The standard error of one of this fit's estimates, once the fit's own scatter is allowed for.
-spec fn full_error(estimate: Estimate, fit: Fit, years: Size) -> F64? {
-  given = try estimate.standard_error
-  scatter = fit.chi_square / spare_years(fit, years)
-  if scatter > 1.0 { given * scatter.sqrt() } else { given }
-}
-
 spec fn shows_estimate(
   value: Text?,
   error: Text?,
@@ -238,7 +212,7 @@ spec fn shows_estimate(
   years: Size,
 ) -> Bool {
   opaque
-  value == number(estimate.value) and match full_error(estimate, fit, years) {
+  value == number(estimate.value) and match scatter.full_error(estimate, fit, years) {
     some(full) if full.is_finite() => error == number(full)
     else => error == ""
   }
@@ -274,7 +248,7 @@ spec fn caveat_for(chosen: Fit, years: Size) -> Caveat? {
     :linear => none
     :accelerating =>
       trend_of(try number(mean.value).to_float(), try number(latest.value).to_float())
-    :saturating => match full_error(latest, chosen, years) {
+    :saturating => match scatter.full_error(latest, chosen, years) {
       none => :already_level
       some(error) if error < latest.value.abs() => none
       else => :poorly_known
@@ -290,7 +264,7 @@ spec fn trend_of(mean: F64, latest: F64) -> Caveat? {
 spec fn shows_caveats(note: Str, chosen: Fit, years: Size) -> Bool {
   opaque
   some(chi_square) = number(chosen.chi_square).to_float() else return false
-  is_poor = chi_square > 4.0 * spare_years(chosen, years)
+  is_poor = chi_square > 4.0 * scatter.spare_years(chosen, years)
   match caveat_for(chosen, years) {
     some(first) if is_poor => note == "{first.message}; {poor_fit}"
     some(only) => note == only.message
