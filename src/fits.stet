@@ -16,7 +16,7 @@ pub data Rates {
   acceleration: Estimate,  // at the last vintage, per year²
 }
 
-pub data Fit { model: Model, rates: Rates, chi_square: Finite, aicc: Finite }
+pub data Fit { model: Model, solution: Solution, rates: Rates, chi_square: Finite, aicc: Finite }
 
 // The decimal places that an AICc is rounded to, so that rounding errors can't decide a tie.
 pub const aicc_places = 6
@@ -58,12 +58,14 @@ fn years_between(from: Vintage, to: Vintage) -> F64 { F64(i128(to.year) - i128(f
 
 // Positions are taken from the first one, so that a distant baseline doesn't cost any digits.
 fn points_of(record: [Vintage], span: F64) -> List<Point> {
-  points = record.map(vintage => Point {
+  record.map(vintage => Point {
     progress: years_between(record[0], vintage) / span,
     position: vintage.position - record[0].position,
     uncertainty: vintage.uncertainty,
   })
+}
 
+fn check_range(points: [Point], span: F64) {
   var reach = 0.0, finest = F64.infinity()
   for point in points {
     reach = max(reach, point.position.abs())
@@ -71,7 +73,6 @@ fn points_of(record: [Vintage], span: F64) -> List<Point> {
   }
 
   if reach / finest > max_dynamic_range or span > max_span { fail Breakdown.out_of_range }
-  points
 }
 
 // The standard errors come from the Jacobian at the solution, by the delta method.
@@ -110,6 +111,7 @@ pub fn fit(model: Model, record: [Vintage]) -> Fit {
 
   span = years_between(record[0], record[record.size - 1])
   points = points_of(record, span)
+  check_range(points, span)
   solution = match model {
     :linear => gauss_newton.solve_linear(points)
     :accelerating => gauss_newton.solve_accelerating(points)
@@ -118,8 +120,30 @@ pub fn fit(model: Model, record: [Vintage]) -> Fit {
 
   Fit {
     model,
+    solution,
     rates: rates_of(model, points, solution, span),
     chi_square: finite(solution.chi_square),
     aicc: finite(aicc(model, solution.chi_square, record.size)),
   }
+}
+
+// What it takes to follow a fit past its last vintage. It's several times the size of a Solution,
+// so it's only made when it's wanted.
+pub type Curve { model: Model, solution: Solution, system: System, origin: F64, span: F64 }
+
+// Takes the record that was fitted.
+pub fn curve_of(fitted: Fit, record: [Vintage]) -> Curve {
+  Fit { model, solution, .. } = fitted
+  span = years_between(record[0], record[record.size - 1])
+  system =
+    gauss_newton.linearize(model, points_of(record, span), solution.parameters, solution.free)
+  Curve { model, solution, system, origin: record[0].position, span }
+}
+
+// The position this many years after the last vintage, or none if it or its standard error
+// overflows. A jump's bend is held so sharp that it stays at its level, with that level's error.
+pub fn Curve.position(self, years_ahead: Size) -> Estimate? {
+  variables = gauss_newton.as_variables(@solution.parameters)
+  position = @model.position(variables, 1.0 + F64(years_ahead) / @span) + @origin
+  estimate(@system, position, true) catch _ { return none }
 }

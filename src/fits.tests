@@ -54,6 +54,49 @@ test "a jump has a mean rate, but its latest rate of zero claims no standard err
   expect rates.acceleration.standard_error is none
 }
 
+fn position_after(model: Model, record: [Vintage], years_ahead: Size) -> Estimate {
+  curve_of(fit(model, record), record).position(years_ahead) else panic("it shouldn't overflow")
+}
+
+test "a line's later positions, worked by hand" {
+  ahead = each(0, 1, 200)
+  from_middle = F64(ahead) + 15.0
+  expect_estimate(
+    position_after(:linear, decades([101.0, 89.0, 79.0, 71.0]), ahead),
+    85.0 - from_middle,
+    2.0 * (1.0 / 4.0 + from_middle.powi(2) / 500.0).sqrt(),
+  )
+}
+
+test "a parabola is followed through its turn, worked by hand" {
+  // It turns 10 years after its last vintage. 50 years after its middle one, t² is 2300 above its
+  // mean.
+  expect_estimate(
+    position_after(:accelerating, decades([25.0, 16.0, 9.0, 4.0, 1.0]), 30),
+    4.0,
+    2.0 * (1.0 / 5.0 + 2500.0 / 1000.0 + 2300.0.powi(2) / 140_000.0).sqrt(),
+  )
+}
+
+test "a distance that halves every ten years goes on halving" {
+  record = decades([160.0, 80.0, 40.0, 20.0, 10.0])
+  expect position_after(:saturating, record, 20).value.is_near(2.5, 1e-6)
+}
+
+test "a jump stays at its level, with the standard error of the mean of the later vintages" {
+  var record = decades([50_000.0, 19.0, 20.0, 21.0, 20.0])
+  record[0].year = each(1989, 1980, 1000)
+  record[0].uncertainty = each(0.001, 2.0, 1000.0)
+  expect fit(:saturating, record).rates.latest.standard_error is none
+  expect_estimate(position_after(:saturating, record, each(0, 1, 200)), 20.0, 1.0)
+}
+
+test "a later position that overflows is none" {
+  record = each(decades([0.0, 1e307, 2e307, 3e307], 1e300), decades([0.0; 4], 5e307))
+  curve = curve_of(fit(:linear, record), record)
+  expect curve.position(0) is not none and curve.position(200) is none
+}
+
 test "the standard errors match the scatter of repeated surveys" {
   model = each(Model.all)
   truth = decades([160.0, 112.0, 78.4, 54.9, 38.4, 26.9, 18.8])

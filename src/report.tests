@@ -34,8 +34,8 @@ test "a standard error that's too large to widen is left empty, and the fit stan
   vague = Estimate { value: 1.0, standard_error: 1e308 }
   sure = Estimate { value: 1.0, standard_error: 0.25 }
   rates = Rates { mean: sure, latest: vague, acceleration: sure }
-  chosen = Fit { model: :saturating, rates, chi_square: 8.0, aicc: 38.0 }
   record = List.filled_by(5, at => Vintage { year: at, position: 0.0, uncertainty: 1.0 })
+  chosen = Fit { ..fits.fit(:saturating, record), rates, chi_square: 8.0, aicc: 38.0 }
   analysis = Analysis { record, outcome: :fitted(chosen, [chosen]) }
   row = row_of(Transect { name: "a", analysis })
   expect row[4..9] == ["saturating", "1.000000", "0.500000", "1.000000", ""]

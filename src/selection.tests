@@ -1,5 +1,7 @@
 import random
 import ./fits { Estimate, Finite, Rates }
+import ./gauss_newton { Solution }
+import ./models { Parameters }
 
 fn entries(rows: [(Int, F64)]) -> List<Vintage> {
   rows.map(((year, position)) => Vintage { year, position, uncertainty: 1.0 })
@@ -64,6 +66,11 @@ fn scored(model: Model, aicc: Finite) -> Fit {
   zero = Estimate { value: 0.0, standard_error: none }
   Fit {
     model,
+    solution: Solution {
+      parameters: Parameters { end: 0.0, change: 0.0, bend: 0.0 },
+      free: :end_and_change,
+      chi_square: 0.0,
+    },
     rates: Rates { mean: zero, latest: zero, acceleration: zero },
     chi_square: 0.0,
     aicc,
