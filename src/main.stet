@@ -1,21 +1,33 @@
-// retreat-fit [FILE]
+// retreat-fit [--horizon YEAR --baseline land|sea] [FILE]
 //
-// Reads shoreline positions, and prints each transect's model, rates and standard errors.
+// Reads shoreline positions, and prints each transect's model, rates and standard errors, and
+// its setback line if there's a horizon.
 import cli
 import error
 import io
 import system
 import ./report { Transect }
 import ./selection
+import ./setback { Baseline, Horizon }
 import ./survey
 
 // Fits linear, accelerating and saturating shoreline models to each transect, picks one by
 // small-sample AIC, and prints its rates and standard errors as CSV.
 data Options {
   file: cli.FileOrDash?,  // CSV with transect, year, position and uncertainty (default: stdin)
+  horizon: Int?,          // add a setback line for this year (needs --baseline)
+  baseline: Baseline?,    // where the baseline lies: with land, smaller positions are landward
+}
+  where horizon is none or baseline is not none, "--baseline is needed with --horizon",
+    baseline is none or horizon is not none, "--horizon is needed with --baseline"
+
+Options is cli.Cli {
+  file as "FILE", horizon as "--horizon YEAR", baseline as "--baseline SIDE"
 }
 
-Options is cli.Cli { file as "FILE" }
+fn horizon_of(options: Options) -> Horizon? {
+  Horizon { year: try options.horizon, baseline: try options.baseline }
+}
 
 fn read_rows(file: cli.FileOrDash?) -> List<survey.Row> {
   input = io.reader_or_stdin(file?.path())
@@ -44,7 +56,7 @@ fn complain(exit_code: u8, message: Str) -> u8 {
 }
 
 // Returns the exit code.
-fn print_report(file: cli.FileOrDash?) -> u8 {
+fn print_report(file: cli.FileOrDash?, horizon: Horizon?) -> u8 {
   claim result <= 3
   claim (result == 2) == (read_rows failed _)
   claim (result == 3) == (io.with_stdout failed _)
@@ -54,7 +66,7 @@ fn print_report(file: cli.FileOrDash?) -> u8 {
       any analyze_all(given) returned transects {
         identical(given, rows)
           and io.printed() is some(output)
-          and report.is_report_of(output, transects)
+          and report.is_report_of(output, transects, horizon)
           and (result == 1)
             == transects.any(transect => transect.analysis.outcome is :broke_down(_, _))
       }
@@ -63,7 +75,7 @@ fn print_report(file: cli.FileOrDash?) -> u8 {
 
   rows = read_rows(file) catch e { return complain(2, "{e}") }
   transects = analyze_all(rows)
-  io.with_stdout(add => add(report.to_csv(transects))) catch e {
+  io.with_stdout(add => add(report.to_csv(transects, horizon))) catch e {
     return complain(3, "the output is incomplete: {e}")
   }
 
@@ -75,9 +87,9 @@ fn print_report(file: cli.FileOrDash?) -> u8 {
 fn main() -> u8 {
   // What `print_report` claims is true of the whole run, unless the command line ends it first.
   claim print_report.calls.size + cli.report.calls.size == 1
-  claim every print_report(_) returned exit_code { result == exit_code }
+  claim every print_report(_, _) returned exit_code { result == exit_code }
   claim never uses Stdout except [print_report, cli.read, cli.report]
 
   options = cli.read<Options>("retreat-fit") catch e { return cli.report(e) }
-  print_report(options.file)
+  print_report(options.file, horizon_of(options))
 }

@@ -255,6 +255,88 @@ test "a second file is refused, and not ignored" with scenarios {
   })
 }
 
+const line_columns =
+  "projected_position,projected_position_se,setback_position,setback_distance,setback_from"
+
+// The rows are given as a file, and then on standard input.
+fn expect_lines(options: Str, rows: Str, expected: Str) {
+  result = CommandResult { stdout: output_header.replace("note", "{line_columns},note") + expected }
+  with_tool(() => {
+    write_file("shorelines.csv", header + rows)
+    expect run_command("{options} shorelines.csv") == result
+    expect run_command(options, input: header + rows) == result
+  })
+}
+
+test "a line for each model, and none without a fit" with scenarios {
+  expect_lines(
+    "--horizon 2070 --baseline land",
+    "bluff,1938,212.4,7.5\nbluff,1955,207.9,5\nbluff,1972,196.1,4\nbluff,1988,181.0,3\n"
+      + "bluff,2004,159.8,1.5\nbluff,2021,132.3,0.5\n"
+      + "groin,1955,148.0,5\ngroin,1972,112.5,4\ngroin,1988,101.2,3\ngroin,2004,94.6,1.5\n"
+      + "groin,2012,94.1,1\ngroin,2021,93.0,0.5\n"
+      + "spit,1955,96.3,5\nspit,1988,81.5,3\nspit,2004,72.0,1.5\nspit,2004,74.1,3\n"
+      + "spit,2021,65.2,0.5\n"
+      + "inlet,1988,40.2,3\ninlet,2004,37.7,1.5\ninlet,2021,31.0,0.5\n",
+    "bluff,6,1938,2021,accelerating,-0.971012,0.066537,-1.792343,0.097833,-0.019791,0.003431,"
+      + "0.032788,-1.277509,0.115517,41.296637,18.032788,51.296637,"
+      + "20.711429,8.859000,2.993428,129.306572,accelerating,\n"
+      + "groin,6,1955,2021,saturating,-0.831794,0.074311,-0.074093,0.033342,0.004230,0.001216,"
+      + "0.292453,-0.426965,0.153044,58.214129,23.290302,18.292453,"
+      + "91.794377,0.984502,89.825373,3.174627,saturating,\n"
+      + "spit,4,1955,2021,linear,-0.462465,0.049808,-0.462465,0.049808,0.000000,,0.352003,"
+      + "-0.462465,0.049808,16.352003,,,"
+      + "42.492873,2.647728,37.197418,28.002582,linear,\n"
+      + "inlet,3,1988,2021,none,,,,,,,,,,,,,,,,,,too few distinct years for any model\n",
+  )
+}
+
+test "with the baseline at sea, larger positions are landward" with scenarios {
+  expect_lines(
+    "--horizon 2070 --baseline sea",
+    "bluff,1938,287.6,7.5\nbluff,1955,292.1,5\nbluff,1972,303.9,4\nbluff,1988,319.0,3\n"
+      + "bluff,2004,340.2,1.5\nbluff,2021,367.7,0.5\n"
+      + "steady,1970,100,1\nsteady,1980,105,1\nsteady,1990,110,1\nsteady,2000,115,1\n"
+      + "steady,2010,120,1\nsteady,2020,125,1\n"
+      + "gaining,1970,100,1\ngaining,1980,95,1\ngaining,1990,90,1\ngaining,2000,85,1\n"
+      + "gaining,2010,80,1\ngaining,2020,75,1\n",
+    "bluff,6,1938,2021,accelerating,0.971012,0.066537,1.792343,0.097833,0.019791,0.003431,"
+      + "0.032788,1.277509,0.115517,41.296637,18.032788,51.296637,"
+      + "479.288571,8.859000,497.006572,129.306572,accelerating,\n"
+      + "steady,6,1970,2020,linear,0.500000,0.023905,0.500000,0.023905,0.000000,,0.000000,"
+      + "0.500000,0.023905,8.000000,18.000000,18.000000,"
+      + "150.000000,1.838737,153.677473,28.677473,linear,\n"
+      + "gaining,6,1970,2020,linear,-0.500000,0.023905,-0.500000,0.023905,0.000000,,0.000000,"
+      + "-0.500000,0.023905,8.000000,18.000000,18.000000,"
+      + "50.000000,1.838737,76.447494,1.447494,linear,\n",
+  )
+}
+
+test "a missing or bad option is refused by name" with scenarios {
+  (options, message) = each(
+    ("--horizon 2070", "--baseline is needed with --horizon"),
+    ("--baseline sea", "--horizon is needed with --baseline"),
+    ("--horizon 2070.5 --baseline land", "--horizon has to be an integer"),
+    ("--horizon 99999999999999999999 --baseline land", "--horizon is out of range"),
+    ("--horizon 2070 --baseline north", "--baseline has to be one of land, sea"),
+  )
+
+  with_tool(() => {
+    expect run_command(
+      options,
+      input: header + "a,1990,100,1\na,2000,95,1\na,2010,90,1\na,2020,85,1\n",
+    ) == refusal("{message} (see --help)")
+  })
+}
+
+test "the help gives both options" with scenarios {
+  with_tool(() => {
+    help = run_command("--help").stdout
+    expect help.contains("--horizon YEAR") and help.contains("--baseline SIDE")
+    expect help.contains("one of land, sea")
+  })
+}
+
 type Name = north | south
 type SampleYear = Int where 2000 <= it <= 2009
 data Sample { name: Name, year: SampleYear, position: i16, uncertainty: u8 }

@@ -4,6 +4,7 @@ import ./fits { Estimate, Finite, Fit, Rates }
 import ./models { Model }
 import ./scatter
 import ./selection { Analysis }
+import ./setback { Horizon, Line }
 import ./vintages { Vintage }
 
 // Each cell is empty unless it applies to the transect.
@@ -30,7 +31,30 @@ data Row {
 
 Row is csv.Csv
 
-const headings: List<Text> = csv.column_names<Row>()
+// These come before a row's note, if there's a horizon.
+data LineCells {
+  projected_position: Text = "",
+  projected_position_se: Text = "",
+  setback_position: Text = "",
+  setback_distance: Text = "",
+  setback_from: Text = "",
+}
+
+LineCells is csv.Csv
+
+fn before_note(take row: List<Text>, added: [Text]) -> List<Text> {
+  note = row.pop() else panic("a row ends with its note")
+  row.extend(added)
+  row.push(note)
+  row
+}
+
+const plain_headings: List<Text> = csv.column_names<Row>()
+const horizon_headings: List<Text> = before_note(plain_headings, csv.column_names<LineCells>())
+
+fn headings_for(horizon: Horizon?) -> [Text] {
+  if horizon is none { plain_headings } else { horizon_headings }
+}
 
 // The csv library's `write_record` would do this, but it claims nothing about what it writes.
 fn Row.in_order(take self) -> List<Text> {
@@ -53,6 +77,16 @@ fn Row.in_order(take self) -> List<Text> {
     take @aicc_accelerating,
     take @aicc_saturating,
     take @note,
+  ]
+}
+
+fn LineCells.in_order(take self) -> List<Text> {
+  [
+    take @projected_position,
+    take @projected_position_se,
+    take @setback_position,
+    take @setback_distance,
+    take @setback_from,
   ]
 }
 
@@ -84,6 +118,7 @@ table Caveat    | message: Str {
 }
 
 const poor_fit = "poor fit: the positions scatter far more than their uncertainties allow"
+const far_horizon = "far horizon: it is further ahead than the record is long"
 
 // A parabola may bend either way. This goes by the printed rates, so that a reader can check it.
 fn accelerating_caveat(rates: Rates) -> Caveat? {
@@ -105,8 +140,12 @@ fn saturating_caveat(fit: Fit, years: Size) -> Caveat? {
   if error < latest.value.abs() { none } else { :poorly_known }
 }
 
-fn note_on(chosen: Fit, years: Size) -> Text {
-  claim shows_caveats(result, chosen, years)
+fn joined(first: Str, second: Str) -> Text {
+  if first == "" { second } else if second == "" { first } else { "{first}; {second}" }
+}
+
+fn note_on(chosen: Fit, years: Size, line_note: Str) -> Text {
+  claim shows_caveats(result, chosen, years, line_note)
   claim accelerates_unless_noted(result, chosen)
 
   caveat = match chosen.model {
@@ -116,8 +155,30 @@ fn note_on(chosen: Fit, years: Size) -> Text {
   }
 
   is_poor = as_printed(chosen.chi_square) > 4.0 * scatter.degrees_of_freedom(chosen, years)
-  first = caveat else return if is_poor { poor_fit } else { "" }
-  if is_poor { "{first.message}; {poor_fit}" } else { first.message }
+  joined(caveat?.message else "", joined(line_note, if is_poor { poor_fit } else { "" }))
+}
+
+// Also returns the note on the line, which may be empty.
+fn line_cells(
+  chosen: Fit,
+  candidates: [Fit],
+  record: [Vintage],
+  horizon: Horizon?,
+) -> (LineCells, Str) {
+  wanted = horizon else return (LineCells {}, "")
+  line = setback.line_for(chosen, candidates, record, wanted) catch reason {
+    return (LineCells {}, reason.message)
+  }
+
+  filled = LineCells {
+    projected_position: number(line.projected.position),
+    projected_position_se: number(line.projected.error),
+    setback_position: number(line.position),
+    setback_distance: number(line.distance),
+    setback_from: line.set_by?.name else "last_vintage",
+  }
+
+  (filled, if line.is_far { far_horizon } else { "" })
 }
 
 fn Row.add_chosen(edit self, chosen: Fit, years: Size) {
@@ -126,7 +187,6 @@ fn Row.add_chosen(edit self, chosen: Fit, years: Size) {
   (@latest_rate, @latest_rate_se) = cells(chosen.rates.latest, chosen, years)
   (@acceleration, @acceleration_se) = cells(chosen.rates.acceleration, chosen, years)
   @chi_square = number(chosen.chi_square)
-  @note = note_on(chosen, years)
 }
 
 fn aicc_cell(candidates: [Fit], model: Model) -> Text {
@@ -144,8 +204,8 @@ fn Row.add_candidates(edit self, candidates: [Fit], years: Size) {
   }
 }
 
-fn row_of(transect: Transect) -> List<Text> {
-  claim shows(result, transect) by {
+fn row_of(transect: Transect, horizon: Horizon?) -> List<Text> {
+  claim shows(result, transect, horizon) by {
     years = transect.analysis.record.size
     prove if transect.analysis.outcome is :fitted(chosen, _) { shows_chosen(result, chosen, years) }
     prove if transect.analysis.outcome is :fitted(_, all) { shows_candidates(result, all, years) }
@@ -159,43 +219,53 @@ fn row_of(transect: Transect) -> List<Text> {
     last_year: if record.last() is some(last) { "{last.year}" } else { "" },
   }
 
+  var line = LineCells {}
   match transect.analysis.outcome {
     :too_few_years => row.note = "too few distinct years for any model"
     :broke_down(model, reason) => row.note = "the {model.name} fit failed: {reason.message}"
     :fitted(chosen, candidates) => {
       row.add_chosen(chosen, record.size)
       row.add_candidates(candidates, record.size)
+      (filled, line_note) = line_cells(chosen, candidates, record, horizon)
+      line = filled
+      row.note = note_on(chosen, record.size, line_note)
     }
   }
 
-  row.in_order()
+  if horizon is none { row.in_order() } else { before_note(row.in_order(), line.in_order()) }
 }
 
-pub fn to_csv(transects: [Transect]) -> Text {
-  claim is_report_of(result, transects)
+pub fn to_csv(transects: [Transect], horizon: Horizon?) -> Text {
+  claim is_report_of(result, transects, horizon)
 
   // Names are left exactly as they came, so that a GIS can join on them.
   var writer = csv.Writer.for_programs(',', line_ending: :lf)
+  headings = headings_for(horizon)
   writer.write_row(headings)
   spec var table = Table { rows: [headings] }
   proof csv.written_table_grows(writer.pending_text(), "", table.rows, 0, writer)
   for at, transect in transects {
     invariant not writer.escapes_formulas() and writer.separator_byte() == ','
-    invariant is_table_of(table, writer.pending_text(), transects[..at])
+    invariant is_table_of(table, writer.pending_text(), transects[..at], horizon)
 
     spec before = writer.pending_text()
-    row = row_of(transect)
+    row = row_of(transect, horizon)
     writer.write_row(row)
     spec table = Table { rows: table.rows + [row] }
     proof csv.written_table_grows(writer.pending_text(), before, table.rows, at + 1, writer)
   }
 
-  prove is_table_of(table, writer.pending_text(), transects)
+  prove is_table_of(table, writer.pending_text(), transects, horizon)
   writer.take_text()
 }
 
+// `shows` says that a row is as long as its table's headings, so its size tells which those are.
+spec fn headings_of(row: [Text]) -> [Text] {
+  if row.size == plain_headings.size { plain_headings } else { horizon_headings }
+}
+
 // The cell that a reader finds under this heading.
-spec fn under(row: [Text], heading: Str) -> Text? { row.get(try headings.find(heading)) }
+spec fn under(row: [Text], heading: Str) -> Text? { row.get(try headings_of(row).find(heading)) }
 
 spec fn shows_record(row: [Text], record: [Vintage]) -> Bool {
   under(row, "vintages") == "{record.size}"
@@ -237,9 +307,50 @@ spec fn shows_chosen(row: [Text], chosen: Fit, years: Size) -> Bool {
       years,
     )
     and under(row, "chi_square") == number(chosen.chi_square)
-    and under(row, "note") is some(note)
-    and shows_caveats(note, chosen, years)
+}
+
+spec fn shows_note(row: [Text], chosen: Fit, years: Size, line_note: Str) -> Bool {
+  under(row, "note") is some(note)
+    and shows_caveats(note, chosen, years, line_note)
     and accelerates_unless_noted(note, chosen)
+}
+
+spec fn shows_line(row: [Text], line: Line) -> Bool {
+  under(row, "projected_position") == number(line.projected.position)
+    and under(row, "projected_position_se") == number(line.projected.error)
+    and under(row, "setback_position") == number(line.position)
+    and under(row, "setback_distance") == number(line.distance)
+    and match line.set_by {
+      some(model) => under(row, "setback_from") == model.name
+      none => under(row, "setback_from") == "last_vintage"
+    }
+}
+
+spec fn shows_no_line(row: [Text]) -> Bool {
+  under(row, "projected_position") == ""
+    and under(row, "projected_position_se") == ""
+    and under(row, "setback_position") == ""
+    and under(row, "setback_distance") == ""
+    and under(row, "setback_from") == ""
+}
+
+// `setback.line_for` has the claims about the line itself.
+spec fn shows_line_and_note(
+  row: [Text],
+  chosen: Fit,
+  candidates: [Fit],
+  record: [Vintage],
+  horizon: Horizon?,
+) -> Bool {
+  wanted = horizon else return shows_note(row, chosen, record.size, "")
+  if setback.line_for(chosen, candidates, record, wanted) returns line {
+    return shows_line(row, line)
+      and shows_note(row, chosen, record.size, if line.is_far { far_horizon } else { "" })
+  }
+
+  setback.line_for(chosen, candidates, record, wanted) fails reason
+    and shows_no_line(row)
+    and shows_note(row, chosen, record.size, reason.message)
 }
 
 spec fn caveat_for(chosen: Fit, years: Size) -> Caveat? {
@@ -261,15 +372,18 @@ spec fn trend_of(mean: F64, latest: F64) -> Caveat? {
   if latest.abs() < mean.abs() { :slowing_down } else { none }
 }
 
-spec fn shows_caveats(note: Str, chosen: Fit, years: Size) -> Bool {
+spec fn shows_caveats(note: Str, chosen: Fit, years: Size, line_note: Str) -> Bool {
   opaque
   some(chi_square) = number(chosen.chi_square).to_float() else return false
   is_poor = chi_square > 4.0 * scatter.spare_years(chosen, years)
   match caveat_for(chosen, years) {
+    some(first) if line_note != "" and is_poor => note == "{first.message}; {line_note}; {poor_fit}"
+    some(first) if line_note != "" => note == "{first.message}; {line_note}"
     some(first) if is_poor => note == "{first.message}; {poor_fit}"
     some(only) => note == only.message
+    none if line_note != "" and is_poor => note == "{line_note}; {poor_fit}"
     none if is_poor => note == poor_fit
-    none => note == ""
+    none => note == line_note
   }
 }
 
@@ -310,21 +424,24 @@ spec fn shows_candidates(row: [Text], candidates: [Fit], years: Size) -> Bool {
 
 // This lists the columns that may be filled, so that it also covers any that's added later.
 spec fn shows_no_fit(row: [Text]) -> Bool {
-  under(row, "model") == "none" and under(row, "note") != "" and every at, heading in headings {
-    heading is "transect" | "vintages" | "first_year" | "last_year" | "model" | "note"
-      or row.get(at) == ""
-  }
+  under(row, "model") == "none"
+    and under(row, "note") != ""
+    and every at, heading in headings_of(row) {
+      heading is "transect" | "vintages" | "first_year" | "last_year" | "model" | "note"
+        or row.get(at) == ""
+    }
 }
 
-spec fn shows(row: [Text], transect: Transect) -> Bool {
+spec fn shows(row: [Text], transect: Transect, horizon: Horizon?) -> Bool {
   opaque
   years = transect.analysis.record.size
-  row.size == headings.size
+  row.size == headings_for(horizon).size
     and under(row, "transect") == transect.name
     and shows_record(row, transect.analysis.record)
     and match transect.analysis.outcome {
-      :fitted(chosen, candidates) =>
-        shows_chosen(row, chosen, years) and shows_candidates(row, candidates, years)
+      :fitted(chosen, candidates) => shows_chosen(row, chosen, years)
+        and shows_candidates(row, candidates, years)
+        and shows_line_and_note(row, chosen, candidates, transect.analysis.record, horizon)
       :too_few_years | :broke_down(_, _) => shows_no_fit(row)
     }
 }
@@ -332,13 +449,13 @@ spec fn shows(row: [Text], transect: Transect) -> Bool {
 spec data Table { rows: List<List<Text>> }
 
 // Read as CSV, the text is this table, which is the headings and then a row for each transect.
-spec fn is_table_of(table: Table, text: [u8], transects: [Transect]) -> Bool {
+spec fn is_table_of(table: Table, text: [u8], transects: [Transect], horizon: Horizon?) -> Bool {
   csv.is_written_table(text, table.rows, ',', false)
     and table.rows.size == transects.size + 1
-    and table.rows[0] == headings
-    and every at, transect in transects { shows(table.rows[at + 1], transect) }
+    and table.rows[0] == headings_for(horizon)
+    and every at, transect in transects { shows(table.rows[at + 1], transect, horizon) }
 }
 
-pub spec fn is_report_of(text: [u8], transects: [Transect]) -> Bool {
-  any table: Table { is_table_of(table, text, transects) }
+pub spec fn is_report_of(text: [u8], transects: [Transect], horizon: Horizon?) -> Bool {
+  any table: Table { is_table_of(table, text, transects, horizon) }
 }

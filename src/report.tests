@@ -26,7 +26,7 @@ test "a failed fit's note names its own model and reason" {
   model = each(Model.all)
   reason = each(Breakdown.all)
   analysis = Analysis { record: [], outcome: :broke_down(model, reason) }
-  expect row_of(Transect { name: "a", analysis }).last()
+  expect row_of(Transect { name: "a", analysis }, none).last()
     == "the {model.name} fit failed: {reason.message}"
 }
 
@@ -37,7 +37,7 @@ test "a standard error that's too large to widen is left empty, and the fit stan
   record = List.filled_by(5, at => Vintage { year: at, position: 0.0, uncertainty: 1.0 })
   chosen = Fit { ..fits.fit(:saturating, record), rates, chi_square: 8.0, aicc: 38.0 }
   analysis = Analysis { record, outcome: :fitted(chosen, [chosen]) }
-  row = row_of(Transect { name: "a", analysis })
+  row = row_of(Transect { name: "a", analysis }, none)
   expect row[4..9] == ["saturating", "1.000000", "0.500000", "1.000000", ""]
   expect row.last() == Caveat.poorly_known.message
 }
