@@ -133,10 +133,15 @@ pub type Curve { model: Model, solution: Solution, system: System, origin: F64, 
 
 // Takes the record that was fitted.
 pub fn curve_of(fitted: Fit, record: [Vintage]) -> Curve {
-  Fit { model, solution, .. } = fitted
+  model = fitted.model
   span = years_between(record[0], record[record.size - 1])
-  system =
-    gauss_newton.linearize(model, points_of(record, span), solution.parameters, solution.free)
+  points = points_of(record, span)
+  var solution = fitted.solution
+  if model == :saturating and solution.free == :all_three {
+    solution = gauss_newton.polish(points, solution)
+  }
+
+  system = gauss_newton.linearize(model, points, solution.parameters, solution.free)
   Curve { model, solution, system, origin: record[0].position, span }
 }
 

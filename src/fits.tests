@@ -80,7 +80,7 @@ test "a parabola is followed through its turn, worked by hand" {
 
 test "a distance that halves every ten years goes on halving" {
   record = decades([160.0, 80.0, 40.0, 20.0, 10.0])
-  expect position_after(:saturating, record, 20).value.is_near(2.5, 1e-6)
+  expect position_after(:saturating, record, 20).value.is_near(2.5, 1e-11)
 }
 
 test "a jump stays at its level, with the standard error of the mean of the later vintages" {

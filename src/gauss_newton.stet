@@ -176,3 +176,39 @@ pub fn solve_saturating(points: [Point]) -> Solution {
 
   best
 }
+
+// A change of bend, relative to 1 + bend, that's safely more than rounding.
+const probe_change = 1e-6
+const polishing_steps = 3
+
+// Sees how the Gauss-Newton step varies with the bend, and moves to where it would be zero. Returns
+// none if that's no nearer to this minimum.
+fn nearer_minimum(points: [Point], from: Solution) -> Solution? {
+  bend = from.parameters.bend
+  nudge = probe_change * (1.0 + bend)
+  probe = hold_bend(points, Parameters { ..from.parameters, bend: bend + nudge })
+  here = linearize(:saturating, points, from.parameters, :all_three)
+  step = try step_of(here)
+  probe_step = try step_of(linearize(:saturating, points, probe.parameters, :all_three))
+  found = hold_bend(points, from.parameters + step * (nudge / (step.bend - probe_step.bend)))
+
+  there = linearize(:saturating, points, found.parameters, :all_three)
+  is_same_fit = not is_really_better(from, found) and not is_really_better(found, from)
+  if not (is_same_fit and there.improvement() < here.improvement()) { return none }
+  Solution { ..found, free: :all_three }
+}
+
+// `refine` stops when chi-square can't show any more gain, about 1e-7 of a standard error from the
+// minimum. That's enough to change the sixth place of a curve that's followed for decades.
+//
+// Takes a saturating solution whose bend is free. It's already a good fit, so it stands if a step
+// from it overflows.
+pub fn polish(points: [Point], from: Solution) -> Solution {
+  var best = from
+  for _ in 0..polishing_steps {
+    nearer = nearer_minimum(points, best) catch _ { break }
+    best = nearer else break
+  }
+
+  best
+}

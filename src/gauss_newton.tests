@@ -123,6 +123,17 @@ test "no bend in a fine sweep fits rough data better" (seed: Int) {
   expect_best_curve(rough_points(edit rng))
 }
 
+// The square root of the improvement is the next step's length, in standard errors.
+test "polishing leaves a curve far nearer to its minimum than chi-square can tell" (seed: Int) {
+  var rng = random.new(seed)
+  points = rough_points(edit rng)
+  found = solve_saturating(points)
+  if found.free != :all_three { return }
+  polished = polish(points, found)
+  left = linearize(:saturating, points, polished.parameters, :all_three).improvement().sqrt()
+  expect left < 1e-10 * (1.0 + found.chi_square).sqrt() and polished.parameters.bend > 0.0
+}
+
 // Puts a chart before the surveys, which then take up the last `share` of the record.
 fn after_old_chart(surveys: [Point], share: F64) -> List<Point> {
   [surveys[0]]
