@@ -312,6 +312,135 @@ test "with the baseline at sea, larger positions are landward" with scenarios {
   )
 }
 
+test "a model up to 6 behind in AICc can set the line, and one just past that can't"
+    with scenarios {
+  expect_lines(
+    "--horizon 2072 --baseline land",
+    "creep,1938,200,10\ncreep,1955,194,7\ncreep,1972,187,5\ncreep,1988,179,4\n"
+      + "creep,1998,173,2.5\ncreep,2006,168,1.5\ncreep,2014,163,1\ncreep,2022,157,0.7\n"
+      + "edge,1950,99,1\nedge,1960,95,1\nedge,1980,86,1\nedge,1990,81,1\nedge,2010,70,1\n"
+      + "edge,2020,64,1\n"
+      + "out,1950,99.01,1\nout,1960,95,1\nout,1980,85.99,1\nout,1990,80.99,1\nout,2010,70,1\n"
+      + "out,2020,64.01,1\n",
+    "creep,8,1938,2022,linear,-0.611177,0.047937,-0.611177,0.047937,0.000000,,2.482616,"
+      + "-0.611177,0.047937,8.882616,12.071549,14.482616,"
+      + "126.906034,2.765930,94.544338,62.455662,accelerating,\n"
+      + "edge,6,1950,2020,linear,-0.500000,0.016330,-0.500000,0.016330,0.000000,,4.000000,"
+      + "-0.500000,0.016330,12.000000,18.000000,22.000000,"
+      + "39.000000,1.478197,15.481697,48.518303,accelerating,\n"
+      + "out,6,1950,2020,linear,-0.500000,0.016330,-0.500000,0.016330,0.000000,,3.920400,"
+      + "-0.500000,0.016330,11.920400,18.000000,21.920400,"
+      + "39.000000,1.478197,36.043606,27.966394,linear,\n",
+  )
+}
+
+test "a line counts on neither a retreat turning back nor land yet to be gained" with scenarios {
+  expect_lines(
+    "--horizon 2060 --baseline land",
+    "cove,1938,279,10\ncove,1955,245,7\ncove,1972,222,5\ncove,1988,204,4\ncove,1998,208,2.5\n"
+      + "cove,2006,204,1.5\ncove,2014,204,1\ncove,2022,204,0.7\n"
+      + "slowing,1970,200,0.5\nslowing,1980,178,0.5\nslowing,1990,160,0.5\nslowing,2000,146,0.5\n"
+      + "slowing,2010,136,0.5\nslowing,2020,130,0.5\n"
+      + "gaining,1970,100,1\ngaining,1980,105,1\ngaining,1990,110,1\ngaining,2000,115,1\n"
+      + "gaining,2010,120,1\ngaining,2020,125,1\n"
+      + "bumpy,1950,97,1\nbumpy,1960,107,1\nbumpy,1970,106,1\nbumpy,1980,113,1\n"
+      + "bumpy,1990,118,1\nbumpy,2000,124,1\nbumpy,2010,129,1\nbumpy,2020,136,1\n"
+      + "storm,1970,100,1\nstorm,1980,105,1\nstorm,1990,110,1\nstorm,2000,115,1\n"
+      + "storm,2010,120,1\nstorm,2020,113,6\n",
+    "cove,8,1938,2022,accelerating,-0.811787,0.083291,0.217407,0.095406,0.024505,0.003586,"
+      + "4.885759,-0.346311,0.140564,57.988253,16.885759,17.057080,"
+      + "230.228731,6.381127,200.047904,3.952096,saturating,{turned_around}\n"
+      + "slowing,6,1970,2020,accelerating,-1.400000,0.011952,-0.400000,0.042626,0.040000,"
+      + "0.001637,0.000000,-1.400000,0.146059,605.333333,18.000000,27.058456,"
+      + "146.000000,3.317432,126.047253,3.952747,accelerating,{slowing_down}\n"
+      + "gaining,6,1970,2020,linear,0.500000,0.023905,0.500000,0.023905,0.000000,,0.000000,"
+      + "0.500000,0.023905,8.000000,18.000000,18.000000,"
+      + "145.000000,1.606534,123.552506,1.447494,linear,\n"
+      + "bumpy,8,1950,2020,linear,0.526190,0.031256,0.526190,0.031256,0.000000,,24.619048,"
+      + "0.526190,0.031256,31.019048,33.738095,36.619048,"
+      + "155.714286,2.451167,132.051590,3.948410,linear,{poor_fit}\n"
+      + "storm,6,1970,2020,linear,0.490296,0.031237,0.490296,0.031237,0.000000,,3.881402,"
+      + "0.490296,0.031237,11.881402,21.546798,21.573317,"
+      + "144.256065,2.226525,113.000000,0.000000,last_vintage,\n",
+  )
+}
+
+const already_level = "already level at the second vintage: the latest rate is not measured"
+const far_horizon = "far horizon: it is further ahead than the record is long"
+
+test "a far horizon is noted after the latest rate's note, and before a poor fit" with scenarios {
+  expect_lines(
+    "--horizon 2107 --baseline land",
+    "jump,1970,160,1\njump,1980,99,1\njump,1990,101,1\njump,2000,100,1\njump,2010,101,1\n"
+      + "jump,2020,100,1\n"
+      + "twice,1990,100,1\ntwice,2000,95,1\ntwice,2010,90,1\ntwice,2020,84,1\ntwice,2020,89,2\n"
+      + "beach,1938,202,10\nbeach,1955,186,7\nbeach,1972,174,5\nbeach,1988,174,4\n"
+      + "beach,1998,154,2.5\nbeach,2006,165,1.5\nbeach,2014,167,1\nbeach,2022,159,0.7\n",
+    "jump,6,1970,2020,saturating,-1.196000,0.021909,0.000000,,0.000000,,2.800000,-0.842857,"
+      + "0.498515,1747.619048,714.571429,20.800000,"
+      + "100.200000,0.447214,99.305573,0.694427,saturating,{already_level}; {far_horizon}\n"
+      + "twice,4,1990,2020,linear,-0.500000,0.042527,-0.500000,0.042527,0.000000,,0.000000,"
+      + "-0.500000,0.042527,16.000000,,,"
+      + "41.500000,4.327461,32.845079,52.154921,linear,{far_horizon}\n"
+      + "beach,8,1938,2022,linear,-0.320566,0.145285,-0.320566,0.145285,0.000000,,55.111807,"
+      + "-0.320566,0.145285,61.511807,66.528808,65.961461,"
+      + "132.884777,13.412401,11.555991,147.444009,accelerating,{far_horizon}; {poor_fit}\n",
+  )
+}
+
+const out_of_reach = "no projection: the horizon is not within the 200 years from the last vintage"
+
+test "a horizon before the last vintage, or over 200 years after it, gives no line" with scenarios {
+  expect_lines(
+    "--horizon 2020 --baseline land",
+    "after,1990,100,1\nafter,2000,95,1\nafter,2010,90,1\nafter,2021,84.5,1\n"
+      + "same,1990,100,1\nsame,2000,95,1\nsame,2010,90,1\nsame,2020,85,1\n"
+      + "old,1790,300,1\nold,1800,295,1\nold,1810,290,1\nold,1820,285,1\n"
+      + "older,1790,300,1\nolder,1800,295,1\nolder,1810,290,1\nolder,1819,285.5,1\n"
+      + "few,2010,5,1\nfew,2021,4,1\n",
+    "after,4,1990,2021,linear,-0.500000,0.043407,-0.500000,0.043407,0.000000,,0.000000,"
+      + "-0.500000,0.043407,16.000000,,,"
+      + ",,,,,{out_of_reach}\n"
+      + "same,4,1990,2020,linear,-0.500000,0.044721,-0.500000,0.044721,0.000000,,0.000000,"
+      + "-0.500000,0.044721,16.000000,,,"
+      + "85.000000,0.836660,83.326680,1.673320,linear,\n"
+      + "old,4,1790,1820,linear,-0.500000,0.044721,-0.500000,0.044721,0.000000,,0.000000,"
+      + "-0.500000,0.044721,16.000000,,,"
+      + "185.000000,9.628084,165.743832,119.256168,linear,{far_horizon}\n"
+      + "older,4,1790,1819,linear,-0.500000,0.046090,-0.500000,0.046090,0.000000,,0.000000,"
+      + "-0.500000,0.046090,16.000000,,,"
+      + ",,,,,{out_of_reach}\n"
+      + "few,2,2010,2021,none,,,,,,,,,,,,,,,,,,too few distinct years for any model\n",
+  )
+}
+
+test "a note on the line goes between the other two" with scenarios {
+  (year, note) = each((2107, far_horizon), (2021, out_of_reach))
+  input = header + surveys("swing", [280.0, 230.0, 223.0, 206.0, 197.0, 202.0, 210.0, 209.0])
+  with_tool(() => {
+    expect run_command("--horizon {year} --baseline land", input: input).stdout
+      .ends_with(",{turned_around}; {note}; {poor_fit}\n")
+  })
+}
+
+test "a line that overflows is only noted, and a failed fit is as it was" with scenarios {
+  vague = header + "v,1990,0,2e307\nv,2000,0,2e307\nv,2010,0,2e307\nv,2020,0,2e307\n"
+  options = "--horizon 2220 --baseline land"
+  with_tool(() => {
+    too_large = run_command(options, input: vague)
+    expect too_large.exit_code == 0 and too_large.stdout.contains("\nv,4,1990,2020,linear,")
+    expect too_large.stdout.ends_with(
+      ",16.000000,,,,,,,,no projection: the numbers are too large\n"
+    )
+
+    failed = run_command(options, input: header + decades("z", [0.0, 1e200, 0.0, 0.0]))
+    expect failed.exit_code == 1
+    expect failed.stdout.lines()[1]
+      == "z,4,1980,2010,none,,,,,,,,,,,,,,,,,,"
+        + "the linear fit failed: the numbers are too extreme to calculate with"
+  })
+}
+
 test "a missing or bad option is refused by name" with scenarios {
   (options, message) = each(
     ("--horizon 2070", "--baseline is needed with --horizon"),
@@ -341,9 +470,9 @@ type Name = north | south
 type SampleYear = Int where 2000 <= it <= 2009
 data Sample { name: Name, year: SampleYear, position: i16, uncertainty: u8 }
 
-fn results_for(samples: [Sample]) -> List<Text> {
+fn results_for(samples: [Sample], options: Str) -> List<Text> {
   rows = samples.map(row => "{row.name.name},{row.year},{row.position},{row.uncertainty}.5\n")
-  result = run_command("", input: header + rows.join(""))
+  result = run_command(options, input: header + rows.join(""))
   expect result.exit_code == 0
   result.stdout.lines()[1..].map(line => Text(line))
 }
@@ -354,8 +483,27 @@ test "a transect's row is the same alone, and shuffled among others" (
 ) with scenarios {
   var shuffled = copy samples, rng = random.new(seed)
   rng.shuffle(edit shuffled)
+  options = each("", "--horizon 2050 --baseline land")
   with_tool(() => {
-    alone = Name.all.flat_map(name => results_for(samples.filter(row => row.name == name)))
-    expect results_for(shuffled).sorted() == alone
+    alone = Name.all.flat_map(name => results_for(samples.filter(row => row.name == name), options))
+    expect results_for(shuffled, options).sorted() == alone
+  })
+}
+
+test "a horizon changes no old column but the note, and only adds to that" (
+  samples: List<Sample>,
+  baseline: Baseline,
+) with scenarios {
+  options = "--horizon {each(2005, 2012, 2207)} --baseline {baseline.name}"
+  with_tool(() => {
+    plain = results_for(samples, "")
+    extended = results_for(samples, options)
+    expect extended.size == plain.size
+    for at, row in extended {
+      (before, after) = (plain[at].split(',').list(), row.split(',').list())
+      expect after.size == 23 and after[..17] == before[..17]
+      kept = after[22].split_text("; ").filter(note => note != far_horizon and note != out_of_reach)
+      expect kept.join("; ") == before[17]
+    }
   })
 }
