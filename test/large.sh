@@ -12,8 +12,16 @@ awk 'BEGIN {
 test "$(grep -c '^T[0-9]*[02468],10,1930,2020,linear,' coast.out)" -eq 10000
 test "$(grep -c '^T[0-9]*[13579],10,1930,2020,accelerating,' coast.out)" -eq 10000
 
+# The farthest horizon takes the most work. It leaves the 17 columns before the line as they were.
+"$PROGRAM" --horizon 2220 --baseline land coast.csv > lines.out
+test "$(grep -c ',accelerating,far horizon: ' lines.out)" -eq 20000
+cut -d, -f1-17 coast.out > before
+cut -d, -f1-17 lines.out | cmp - before
+
 awk 'BEGIN {
   print "transect,year,position,uncertainty"
   for (year = 0; year < 20000; year++) printf "long,%d,%.4f,1\n", year, 500 * exp(-year / 4000)
-}' | "$PROGRAM" > long.out
+}' > long.csv
+"$PROGRAM" < long.csv > long.out
 grep -q '^long,20000,0,19999,saturating,' long.out
+"$PROGRAM" --horizon 20199 --baseline land long.csv | grep -q ',saturating,$'

@@ -40,26 +40,28 @@ def regress(points, basis):
     return coefficients, sum(w * (y - dot(coefficients, basis(t))) ** 2 for t, y, w in points)
 
 
-def summary(chi_square, matrix, **rates):
+def summary(chi_square, matrix, position, gradient_at, **rates):
     """Each rate is its value and its gradient, which is None if it has no standard error."""
-    cells = {"chi_square": chi_square}
+    error = lambda gradient: dot(gradient, [dot(r, gradient) for r in matrix]).sqrt()
+    cells = {"chi_square": chi_square, "position": position, "error": lambda t: error(gradient_at(t))}
     for name, (value, gradient) in rates.items():
         cells[name] = value
-        cells[name + "_se"] = gradient and dot(gradient, [dot(r, gradient) for r in matrix]).sqrt()
+        cells[name + "_se"] = gradient and error(gradient)
     return cells
 
 
 def linear(points, _span):
     basis = lambda t: [ONE, t]
-    (_, b), chi_square = regress(points, basis)
-    return summary(chi_square, covariance(points, basis),
+    (a, b), chi_square = regress(points, basis)
+    return summary(chi_square, covariance(points, basis), lambda t: a + b * t, basis,
                    mean_rate=(b, [0, 1]), latest_rate=(b, [0, 1]), acceleration=(0, None))
 
 
 def accelerating(points, span):
     basis = lambda t: [ONE, t, t * t]
-    (_, b, c), chi_square = regress(points, basis)
-    return summary(chi_square, covariance(points, basis), mean_rate=(b + c * span, [0, 1, span]),
+    (a, b, c), chi_square = regress(points, basis)
+    return summary(chi_square, covariance(points, basis), lambda t: a + b * t + c * t * t, basis,
+                   mean_rate=(b + c * span, [0, 1, span]),
                    latest_rate=(b + 2 * c * span, [0, 1, 2 * span]), acceleration=(2 * c, [0, 0, 2]))
 
 
@@ -70,27 +72,30 @@ def saturating(points, span):
     grid = [k for k in grid if k * points[1][0] < 50]
     at = min(range(len(grid)), key=lambda i: profile(grid[i])[1])
     low, high = grid[max(at - 1, 0)], grid[min(at + 1, len(grid) - 1)]
-    for _ in range(45):
+    for _ in range(60):
         inset = (high - low) * Decimal("0.382")
         if profile(low + inset)[1] < profile(high - inset)[1]:
             high -= inset
         else:
             low += inset
     k = (low + high) / 2
-    (_, a), chi_square = profile(k)
+    (level, a), chi_square = profile(k)
 
     jump = lambda t: [ONE, Decimal(t == 0)]
-    (_, drop), jump_chi_square = regress(points, jump)
+    (jump_level, drop), jump_chi_square = regress(points, jump)
     if jump_chi_square - chi_square <= Decimal("1e-10") * (1 + jump_chi_square):  # See NOTES.md.
-        return summary(jump_chi_square, covariance(points, jump), mean_rate=(-drop / span, [0, -1 / span]),
-                       latest_rate=(0, None), acceleration=(0, None))
+        return summary(jump_chi_square, covariance(points, jump), lambda _: jump_level, jump,
+                       mean_rate=(-drop / span, [0, -1 / span]), latest_rate=(0, None), acceleration=(0, None))
 
     e = (-k * span).exp()
     jacobian = lambda t: [ONE, (-k * t).exp(), -a * t * (-k * t).exp()]
-    return summary(chi_square, covariance(points, jacobian),
-                   mean_rate=(a * (e - 1) / span, [0, (e - 1) / span, -a * e]),
-                   latest_rate=(-a * k * e, [0, -k * e, -a * e * (1 - k * span)]),
-                   acceleration=(a * k * k * e, [0, k * k * e, a * k * e * (2 - k * span)]))
+    fit = summary(chi_square, covariance(points, jacobian), lambda t: level + a * (-k * t).exp(), jacobian,
+                  mean_rate=(a * (e - 1) / span, [0, (e - 1) / span, -a * e]),
+                  latest_rate=(-a * k * e, [0, -k * e, -a * e * (1 - k * span)]),
+                  acceleration=(a * k * k * e, [0, k * k * e, a * k * e * (2 - k * span)]))
+    line_chi_square = linear(points, span)["chi_square"]
+    fit["is_straight"] = line_chi_square - chi_square <= Decimal("1e-10") * (1 + line_chi_square)
+    return fit
 
 
 def expected_cells(entries):
@@ -102,7 +107,8 @@ def expected_cells(entries):
         points.append((Decimal(year - years[0]), sum(y * w for y, w in group) / weight, weight))
 
     n = len(years)
-    cells = {"vintages": n, "first_year": years[0], "last_year": years[-1], "model": "none"}
+    cells = {"vintages": n, "first_year": years[0], "last_year": years[-1], "model": "none",
+             "last_position": points[-1][1], "fits": {}}
     best = None
     for model in (linear, accelerating, saturating):
         name = model.__name__
@@ -114,6 +120,8 @@ def expected_cells(entries):
         for column in ("mean_rate_se", "latest_rate_se", "acceleration_se"):
             if fit[column] is not None and scatter > 1:
                 fit[column] *= scatter.sqrt()
+        fit["widening"] = max(scatter, ONE).sqrt()
+        cells["fits"][name] = fit
         aicc = fit["chi_square"] + 2 * k + Decimal(2 * k * (k + 1)) / (n - k - 1)
         cells["aicc_" + name] = aicc
         if model is linear:
@@ -124,7 +132,33 @@ def expected_cells(entries):
     return cells
 
 
-def expected_note(cells):
+def expected_line(cells, horizon, baseline):
+    """Returns the five cells, and the notes on them."""
+    if cells["model"] == "none":
+        return {}, []
+    first, last = cells["first_year"], cells["last_year"]
+    if not last <= horizon <= last + 200:
+        return {}, ["no projection: the horizon is not within the 200 years from the last vintage"]
+
+    times = [Decimal(year - first) for year in range(last, horizon + 1)]
+    landward = -1 if baseline == "land" else 1
+    choices = [("last_vintage", cells["last_position"])]
+    for name, fit in cells["fits"].items():
+        behind = round(cells["aicc_" + name], 6) - round(cells["aicc_" + cells["model"]], 6)
+        if behind <= 6 and not fit.get("is_straight"):
+            choices += [(name, fit["position"](t) + landward * 2 * fit["widening"] * fit["error"](t))
+                        for t in times]
+    source, position = max(choices, key=lambda choice: landward * choice[1])
+    chosen = cells["fits"][cells["model"]]
+    line = {"projected_position": chosen["position"](times[-1]),
+            "projected_position_se": chosen["widening"] * chosen["error"](times[-1]),
+            "setback_position": position, "setback_distance": abs(position - cells["last_position"]),
+            "setback_from": source}
+    is_far = horizon - last > last - first
+    return line, ["far horizon: it is further ahead than the record is long"] if is_far else []
+
+
+def expected_note(cells, line_notes):
     if cells["model"] == "none":
         return "too few distinct years for any model"
     mean, latest = round(cells["mean_rate"], 6), round(cells["latest_rate"], 6)
@@ -140,6 +174,7 @@ def expected_note(cells):
         elif cells["latest_rate_se"] >= abs(cells["latest_rate"]):
             notes.append("how fast it leveled off is poorly known: "
                          "the latest rate is less sure than its standard error says")
+    notes += line_notes
     if round(cells["chi_square"], 6) > 4 * (cells["vintages"] - PARAMETER_COUNTS[cells["model"]]):
         notes.append("poor fit: the positions scatter far more than their uncertainties allow")
     return "; ".join(notes)
@@ -165,24 +200,37 @@ def agrees(found, expected):
     return found != "" and abs(Decimal(found) - expected) <= Decimal("1e-6")
 
 
-def main():
-    rng = random.Random(int(os.environ.get("SEED", 1)))
-    transects = {f"T{i}": made_up_transect(rng, 1 if i < 150 else 3) for i in range(300)}
-    rows = [f"{name},{year},{y},{u}\n" for name, entries in transects.items() for year, y, u in entries]
-    rng.shuffle(rows)
-    output = subprocess.run([os.environ["PROGRAM"]], capture_output=True, text=True, check=True,
+def check_run(rows, fitted, horizon=None, baseline=None):
+    """Runs the program, compares every cell, and returns its rows."""
+    options = ["--horizon", str(horizon), "--baseline", baseline] if horizon else []
+    output = subprocess.run([os.environ["PROGRAM"], *options], capture_output=True, text=True, check=True,
                             input="transect,year,position,uncertainty\n" + "".join(rows)).stdout
     results = list(csv.DictReader(io.StringIO(output)))
     assert [row["transect"] for row in results] == list(dict.fromkeys(r.split(",")[0] for r in rows))
 
     for row in results:
-        expected = expected_cells(transects[row["transect"]])
-        expected["note"] = expected_note(expected)
+        cells = fitted[row["transect"]]
+        line, line_notes = expected_line(cells, horizon, baseline) if horizon else ({}, [])
+        expected = {**cells, **line, "note": expected_note(cells, line_notes)}
         for column in row.keys() - {"transect"}:
-            assert agrees(row[column], expected.get(column)), (column, expected.get(column), row)
+            assert agrees(row[column], expected.get(column)), (column, expected.get(column), options, row)
+    return results
 
-    kinds = Counter((row["model"], row["note"]) for row in results)
+
+def main():
+    rng = random.Random(int(os.environ.get("SEED", 1)))
+    transects = {f"T{i}": made_up_transect(rng, 1 if i < 150 else 3) for i in range(300)}
+    rows = [f"{name},{year},{y},{u}\n" for name, entries in transects.items() for year, y, u in entries]
+    rng.shuffle(rows)
+    fitted = {name: expected_cells(entries) for name, entries in transects.items()}
+
+    kinds = Counter((row["model"], row["note"]) for row in check_run(rows, fitted))
     assert len(kinds) == 15, f"no fit, and each model and caveat with and without a poor fit: {kinds}"
+
+    # The first horizon is before some last vintages, and the last is over 200 years after some.
+    for horizon, baseline in [(2015, "sea"), (2075, "land"), (2075, "sea"), (2210, "land")]:
+        sources = {row["setback_from"] for row in check_run(rows, fitted, horizon, baseline)}
+        assert sources == {"", "last_vintage", *PARAMETER_COUNTS}, (horizon, baseline, sources)
 
 
 main()
