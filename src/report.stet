@@ -4,7 +4,7 @@ import ./fits { Estimate, Finite, Fit, Rates }
 import ./models { Model }
 import ./scatter
 import ./selection { Analysis }
-import ./setback { Horizon, Line }
+import ./setback { Horizon }
 import ./vintages { Vintage }
 
 // Each cell is empty unless it applies to the transect.
@@ -165,6 +165,12 @@ fn line_cells(
   record: [Vintage],
   horizon: Horizon?,
 ) -> (LineCells, Str) {
+  claim if horizon is some(given) {
+    shows_line(result.0.in_order(), chosen, candidates, record, given)
+  }
+
+  claim result.1 == line_note_for(chosen, candidates, record, horizon)
+
   wanted = horizon else return (LineCells {}, "")
   line = setback.line_for(chosen, candidates, record, wanted) catch reason {
     return (LineCells {}, reason.message)
@@ -209,6 +215,21 @@ fn row_of(transect: Transect, horizon: Horizon?) -> List<Text> {
     years = transect.analysis.record.size
     prove if transect.analysis.outcome is :fitted(chosen, _) { shows_chosen(result, chosen, years) }
     prove if transect.analysis.outcome is :fitted(_, all) { shows_candidates(result, all, years) }
+    prove if transect.analysis.outcome is :fitted(chosen, all) {
+      shows_note(
+        result,
+        chosen,
+        years,
+        line_note_for(chosen, all, transect.analysis.record, horizon),
+      )
+    }
+
+    prove if transect.analysis.outcome is :fitted(chosen, all) and horizon is some(given) {
+      line_cells_in(result) is some(found)
+        and shows_line(found, chosen, all, transect.analysis.record, given)
+    }
+
+    prove if transect.analysis.outcome is not :fitted(_, _) { shows_no_fit(result) }
   }
 
   record = transect.analysis.record
@@ -233,6 +254,13 @@ fn row_of(transect: Transect, horizon: Horizon?) -> List<Text> {
   }
 
   if horizon is none { row.in_order() } else { before_note(row.in_order(), line.in_order()) }
+}
+
+// The note is last, and `shows` says that these cells are under the same headings in both.
+pub proof fn horizon_changes_no_old_cell(transect: Transect, horizon: Horizon) {
+  claim if row_of(transect, none) returns plain and row_of(transect, horizon) returns extended {
+    extended[..plain.size - 1] == plain[..plain.size - 1]
+  }
 }
 
 pub fn to_csv(transects: [Transect], horizon: Horizon?) -> Text {
@@ -315,42 +343,47 @@ spec fn shows_note(row: [Text], chosen: Fit, years: Size, line_note: Str) -> Boo
     and accelerates_unless_noted(note, chosen)
 }
 
-spec fn shows_line(row: [Text], line: Line) -> Bool {
-  under(row, "projected_position") == number(line.projected.position)
-    and under(row, "projected_position_se") == number(line.projected.error)
-    and under(row, "setback_position") == number(line.position)
-    and under(row, "setback_distance") == number(line.distance)
-    and match line.set_by {
-      some(model) => under(row, "setback_from") == model.name
-      none => under(row, "setback_from") == "last_vintage"
-    }
-}
-
-spec fn shows_no_line(row: [Text]) -> Bool {
-  under(row, "projected_position") == ""
-    and under(row, "projected_position_se") == ""
-    and under(row, "setback_position") == ""
-    and under(row, "setback_distance") == ""
-    and under(row, "setback_from") == ""
-}
-
 // `setback.line_for` has the claims about the line itself.
-spec fn shows_line_and_note(
-  row: [Text],
+spec fn shows_line(
+  found: [Text],
   chosen: Fit,
   candidates: [Fit],
   record: [Vintage],
-  horizon: Horizon?,
+  horizon: Horizon,
 ) -> Bool {
-  wanted = horizon else return shows_note(row, chosen, record.size, "")
-  if setback.line_for(chosen, candidates, record, wanted) returns line {
-    return shows_line(row, line)
-      and shows_note(row, chosen, record.size, if line.is_far { far_horizon } else { "" })
+  opaque
+  [projected, error, position, distance, source] = found else return false
+  if setback.line_for(chosen, candidates, record, horizon) returns line {
+    return projected == number(line.projected.position)
+      and error == number(line.projected.error)
+      and position == number(line.position)
+      and distance == number(line.distance)
+      and source == if line.set_by is some(model) { model.name } else { "last_vintage" }
   }
 
-  setback.line_for(chosen, candidates, record, wanted) fails reason
-    and shows_no_line(row)
-    and shows_note(row, chosen, record.size, reason.message)
+  setback.line_for(chosen, candidates, record, horizon) fails _
+    and every cell in found { cell == "" }
+}
+
+spec fn line_cells_in(row: [Text]) -> [Text]? {
+  [
+    try under(row, "projected_position"),
+    try under(row, "projected_position_se"),
+    try under(row, "setback_position"),
+    try under(row, "setback_distance"),
+    try under(row, "setback_from"),
+  ]
+}
+
+spec fn line_note_for(chosen: Fit, candidates: [Fit], record: [Vintage], horizon: Horizon?) -> Str {
+  opaque
+  wanted = horizon else return ""
+  if setback.line_for(chosen, candidates, record, wanted) fails reason { return reason.message }
+  if setback.line_for(chosen, candidates, record, wanted) returns line and line.is_far {
+    return far_horizon
+  }
+
+  ""
 }
 
 spec fn caveat_for(chosen: Fit, years: Size) -> Caveat? {
@@ -434,14 +467,18 @@ spec fn shows_no_fit(row: [Text]) -> Bool {
 
 spec fn shows(row: [Text], transect: Transect, horizon: Horizon?) -> Bool {
   opaque
-  years = transect.analysis.record.size
+  record = transect.analysis.record
+  years = record.size
   row.size == headings_for(horizon).size
     and under(row, "transect") == transect.name
-    and shows_record(row, transect.analysis.record)
+    and shows_record(row, record)
     and match transect.analysis.outcome {
       :fitted(chosen, candidates) => shows_chosen(row, chosen, years)
         and shows_candidates(row, candidates, years)
-        and shows_line_and_note(row, chosen, candidates, transect.analysis.record, horizon)
+        and shows_note(row, chosen, years, line_note_for(chosen, candidates, record, horizon))
+        and if horizon is some(given) {
+          line_cells_in(row) is some(found) and shows_line(found, chosen, candidates, record, given)
+        }
       :too_few_years | :broke_down(_, _) => shows_no_fit(row)
     }
 }
