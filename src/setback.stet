@@ -89,6 +89,8 @@ fn limit_of(fit: Fit, record: [Vintage], years_ahead: Size, baseline: Baseline) 
   var position = project(fit, record, curve, 0).with_margin(baseline)
   for ahead in 1..years_ahead + 1 {
     invariant covers_fit(position, fit, record, ahead - 1, baseline)
+
+    // It is also one of those years' own positions, and no farther landward.
     invariant is_reached_by(position, fit, record, ahead - 1, baseline)
 
     moved = project(fit, record, curve, ahead).with_margin(baseline)
