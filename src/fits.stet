@@ -149,6 +149,6 @@ pub fn curve_of(fitted: Fit, record: [Vintage]) -> Curve {
 // overflows. A jump's bend is held so sharp that it stays at its level, with that level's error.
 pub fn Curve.position(self, years_ahead: Size) -> Estimate? {
   variables = gauss_newton.as_variables(@solution.parameters)
-  position = @model.position(variables, 1.0 + F64(years_ahead) / @span) + @origin
+  position = @model.later_position(variables, 1.0 + F64(years_ahead) / @span) + @origin
   estimate(@system, position, true) catch _ { return none }
 }

@@ -28,15 +28,17 @@ const series_limit = 1e-5
 fn share_left<T: Elementary>(bend: T, progress: F64) -> T {
   time_left = 1.0 - progress
   if bend.real().abs() >= series_limit {
-    // These are the same formula, but each would overflow on the other's side of the last vintage.
-    if time_left < 0.0 {
-      return -(-bend).exp() * (bend * time_left).expm1() / (-bend).expm1()
-    }
-
     return (bend * -progress).exp() * (bend * -time_left).expm1() / (-bend).expm1()
   }
 
   time_left - bend * (progress * time_left / 2.0) * (bend * ((1.0 - 2.0 * progress) / 6.0) + 1.0)
+}
+
+// The same share after the last vintage, rearranged so that a sharp bend doesn't overflow. A branch
+// for this in `share_left` would slow every fit by a tenth.
+fn later_share_left<T: Elementary>(bend: T, progress: F64) -> T {
+  if bend.real().abs() < series_limit { return share_left(bend, progress) }
+  -(-bend).exp() * (bend * (1.0 - progress)).expm1() / (-bend).expm1()
 }
 
 // How fast `share_left` is falling at the end of the record.
@@ -52,6 +54,14 @@ pub fn Model.position<T: Elementary>(self, parameters: Parameters<T>, progress: 
     :linear => end - change * time_left
     :accelerating => end - change * time_left - bend * (progress * time_left)
     :saturating => end - change * share_left(bend, progress)
+  }
+}
+
+// The position at a progress of 1 or more.
+pub fn Model.later_position<T: Elementary>(self, parameters: Parameters<T>, progress: F64) -> T {
+  match self {
+    :linear | :accelerating => @position(parameters, progress)
+    :saturating => parameters.end - parameters.change * later_share_left(parameters.bend, progress)
   }
 }
 

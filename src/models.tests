@@ -22,16 +22,16 @@ test "every curve runs from its start through its whole change" {
 }
 
 test "each model's position half a record after its end" {
-  expect Model.linear.position(with_bend(8.0), 1.5) == 40.0
-  expect Model.accelerating.position(with_bend(-8.0), 1.5) == 34.0
+  expect Model.linear.later_position(with_bend(8.0), 1.5) == 40.0
+  expect Model.accelerating.later_position(with_bend(-8.0), 1.5) == 34.0
 
   // The halves of the record moved 30 and 10, so the next moves a third of 10.
-  expect Model.saturating.position(with_bend(9.0.ln()), 1.5).is_near(60.0 - 10.0 / 3.0, 1e-12)
+  expect Model.saturating.later_position(with_bend(9.0.ln()), 1.5).is_near(60.0 - 10.0 / 3.0, 1e-12)
 }
 
 test "a sharp saturating curve stays level long after its record, and doesn't overflow" {
   [bend] = Dual.variables([each(50.0, 700.0, 5000.0, 4e7)])
-  share = share_left(bend, each(1.001, 2.0, 51.0))
+  share = later_share_left(bend, each(1.001, 2.0, 51.0))
   expect share.v.abs() < 1e-20 and share.d[0].abs() < 1e-20
 }
 
@@ -63,7 +63,7 @@ test "the series meet the exact formulas, in value and in derivative" {
 test "the series still meets the exact formula at the farthest horizon" {
   [below] = Dual.variables([series_limit.nextafter(0.0)])
   [above] = Dual.variables([series_limit])
-  (series, exact) = (share_left(below, 51.0), share_left(above, 51.0))
+  (series, exact) = (later_share_left(below, 51.0), later_share_left(above, 51.0))
   expect (series.v / exact.v).is_near(1.0, 1e-11)
   expect (series.d[0] / exact.d[0]).is_near(1.0, 1e-7)
 }
