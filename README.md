@@ -2,7 +2,7 @@
 
 `retreat-fit` reads shoreline positions measured along transects. It fits three models to each
 transect by weighted Gauss-Newton, picks one by small-sample AIC (AICc), and prints the rates and
-their standard errors.
+their standard errors. Given a horizon year, it also gives each transect a setback line.
 
 | Model | Position at time t | Distinct years needed |
 |-|-|-|
@@ -28,8 +28,8 @@ refused. A transect's entries of one year are merged, with weights of 1 / uncert
 that differ only invisibly, such as by a no-break space, are refused.
 
 It exits with 0 if all went well, 1 if a transect's fit failed (the rest are still printed), 2 for
-bad input (no results are printed), and 3 if the output couldn't be written. If a program that's
-reading the output stops early, as `head` does, it exits quietly with 141.
+bad input or options (no results are printed), and 3 if the output couldn't be written. If a program
+that's reading the output stops early, as `head` does, it exits quietly with 141.
 
 ## Reading the output
 
@@ -78,6 +78,44 @@ Before arguing from these numbers:
 - A shoreline that moved between its first two vintages and then stayed put is reported as
   saturating. The data can't say how fast it stopped, so `note` warns about its latest rate.
 
+## Setback lines
+
+    out/retreat-fit --horizon 2070 --baseline land example/shorelines.csv
+
+`--horizon` is a whole year. `--baseline` is `land` or `sea`, and says where the baseline lies. With
+`land`, smaller positions are landward, and with `sea`, larger ones are. Each option needs the
+other. They add five columns before `note`:
+
+    transect  projected_position  projected_position_se  setback_position  setback_distance  setback_from
+    bluff     20.711429           8.859000               2.993428          129.306572        accelerating
+    groin     91.794377           0.984502               89.825373         3.174627          saturating
+    spit      42.492873           2.647728               37.197418         28.002582         linear
+    inlet
+
+**The line allows only for doubt over the trend. It doesn't allow for storms, a change in sea-level
+rise, or new works.**
+
+| Column | Meaning |
+|-|-|
+| `projected_position`, `…_se` | The chosen model's position in the horizon year, and its standard error, widened by that fit's scatter |
+| `setback_position` | The line, as a distance from the baseline |
+| `setback_distance` | How far landward it lies from the last vintage's position |
+| `setback_from` | What set it: `last_vintage`, `linear`, `accelerating` or `saturating`. A tie goes to the first of those |
+
+A *contender* is a fitted model whose printed AICc is at most 6 above the chosen one's, unless it's a
+saturating fit that's only the straight line. For each contender, and each year from `last_year` to
+the horizon, its position is moved landward by twice its standard error, widened by its own scatter.
+The line is the most landward of all those and of the last vintage's position.
+- So a `linear` row may get its line from a curve, far landward of its `projected_position`.
+- The line never counts on land yet to be gained, or on a retreat turning back. `projected_position`
+  may, since a parabola is followed as fitted, even where it turns.
+- A saturating fit that's already level at the second vintage stays at that level, with that level's
+  standard error.
+- `note` says `far horizon` if the horizon is further from `last_year` than `first_year` is.
+- The five cells are empty for a transect without a fit. They're also empty, with a note of `no
+  projection`, if the horizon is before `last_year` or over 200 years after it, or if a number is
+  too large to hold. That doesn't change the exit code.
+
 ## What's proved, and what's tested
 
 Proved, from the rows that were read to the text that's printed, for every run that returns:
@@ -97,22 +135,31 @@ Proved, from the rows that were read to the text that's printed, for every run t
   scatter. `linear_rate` is the linear model's, and each AICc is in its own model's column.
 - Each standard error is its own fit's, widened by that fit's scatter as above, and never narrowed.
   It's empty only if the fit gave none, or if widening overflows.
-- A transect without a fit has a note, and no rate, standard error, chi-square or AICc.
+- A transect without a fit has a note, and no rate, standard error, chi-square, AICc or line.
 - An accelerating row is noted as turned around or slowing down by the rule above. With neither
   note, its latest rate is at least as large as its mean rate, and never in the opposite direction.
 - A saturating row is warned about its latest rate exactly when that has no standard error, or a
   widened one that's at least as large.
 - A row's note ends with `poor fit` exactly when its printed `chi_square` is over the limit above.
-  A fitted row has no notes but these.
+  A fitted row has no notes but these and the one on its line, which comes between them.
+- A setback line is exactly the most landward of the positions above, so it's never seaward of the
+  last vintage, or of where a contender puts the shore in any year up to the horizon. Its distance,
+  its source and the chosen model's projection are as above, and each is in its own column.
+- Of two horizons that both give a transect a line, the later never gives a smaller distance.
+- A fitted row has a line unless its horizon is out of range, or a number for it can't be worked out
+  as a finite one. Its note says which. A line is noted as far exactly by the rule above.
+- Asking for a horizon changes no old column but `note`.
 - If the input is refused, no results are printed, and the exit code is 2. It's 3 exactly when
   writing the results fails. Otherwise it's 1 if a fit failed, and 0 if none did. A run that's ended
   by a closed pipe doesn't return, so its 141 is only tested.
 
 The proofs take each fit as it comes, so they would still hold if its numbers were wrong, or if it
 failed needlessly. These are only tested:
-- The weighted averages, and each fit's chi-square, rates and standard errors before widening.
-  They're compared with cases worked by hand, with textbook formulas on generated data, and with an
-  independent 80-digit version in test/reference.py.
+- The weighted averages, and each fit's chi-square, rates, later positions and standard errors
+  before widening. They're compared with cases worked by hand, with textbook formulas on generated
+  data, and with an independent 80-digit version in test/reference.py.
+- That an ordinary shore's numbers are never too large for a line, that the chosen model is always a
+  contender, and that the test of "at most 6 above" agrees with the printed AICc values.
 - That the search finds the best saturating curve, and that a curve only wins by fitting better than
   the line.
 - That fits of ordinary data don't fail, and that those past the limits in NOTES.md do.
@@ -121,4 +168,4 @@ failed needlessly. These are only tested:
 - Rounding a number and writing it in digits, and the wording of the notes.
 
 Checked on every run: each number that's read or reported is finite, each uncertainty is above zero,
-and no transect's name is blank.
+no projection's standard error is negative, and no transect's name is blank.

@@ -139,6 +139,7 @@ test "an ordinary shore always has a line, which a later horizon never brings ne
   var rng = random.new(seed), distance = 0.0
   record = rough_record(edit rng)
   (chosen, candidates) = fits_of(record)
+  expect is_contender(chosen, chosen)
   last = record[record.size - 1]
   for ahead in [0, 1, 2, 10, 50, 199, 200] {
     line =
