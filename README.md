@@ -100,12 +100,12 @@ rise, or new works.**
 | `projected_position`, `…_se` | The chosen model's position in the horizon year, and its standard error, widened by that fit's scatter |
 | `setback_position` | The line, as a distance from the baseline |
 | `setback_distance` | How far landward it lies from the last vintage's position |
-| `setback_from` | What set it: `last_vintage`, `linear`, `accelerating` or `saturating`. A tie goes to the first of those |
+| `setback_from` | What set it: `last_vintage`, `linear`, `accelerating` or `saturating`. A tie, to within 0.0000005, goes to the first of those |
 
-A *contender* is a fitted model whose printed AICc is at most 6 above the chosen one's, unless it's a
-saturating fit that's only the straight line. For each contender, and each year from `last_year` to
-the horizon, its position is moved landward by twice its standard error, widened by its own scatter.
-The line is the most landward of all those and of the last vintage's position.
+A *contender* is a fitted model whose printed AICc is at most 6 above the chosen one's, unless it's
+a saturating fit that's only the straight line. For each contender, and each year from `last_year`
+to the horizon, its position is moved landward by twice its standard error, widened by its own
+scatter. The line is the most landward of all those and of the last vintage's position.
 - So a `linear` row may get its line from a curve, far landward of its `projected_position`.
 - The line never counts on land yet to be gained, or on a retreat turning back. `projected_position`
   may, since a parabola is followed as fitted, even where it turns.
