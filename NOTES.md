@@ -1,15 +1,16 @@
 # Notes
 
 ## Open questions about the spec
-- How close is a tie for `setback_from`? The ticket doesn't say. For now it's under 0.0000005, half
-  of the last printed place, so that rounding errors don't decide one. So a row says `last_vintage`
-  whenever its `setback_distance` is below that. The line itself is still the most landward of all.
+- What should a transect show if all its rows are from before `--since`? The ticket doesn't say. By
+  rule 2 it's still reported, so for now it has 0 `vintages`, an empty `first_year` and `last_year`,
+  and the usual note for too few years.
 
 ## Rules that must always hold
 1. No model is fitted to a transect with fewer distinct years than its parameter count plus two.
 2. Every transect is reported, once. If no model qualifies, it's reported without a fit.
 3. The chosen model has the lowest small-sample AIC, and a tie goes to the one with fewer parameters.
-4. Entries of one year count as one vintage, at their weighted average. No year is lost or made up.
+4. Entries of one year count as one vintage, at their weighted average. No year is made up, and none
+   is lost but those before `--since`.
 5. Each model is judged by its best fit, with each position weighted by its own uncertainty.
 6. A transect's result doesn't depend on the order of the rows, or on any other transect.
 7. Bad input, or a fit that broke down, never comes out looking like a rate.
@@ -25,6 +26,8 @@
     `setback_distance`.
 13. Asking for a horizon changes no old column but `note`, and a transect without a fit never gets a
     line.
+14. The position and the uncertainty of a row from before `--since` never affect a printed number.
+15. A `--since` year that no row is before gives the same output as leaving the option out.
 
 ## Other rules
 - Years are whole numbers. One such as 1998.5 is refused, and not rounded.
@@ -51,7 +54,9 @@
 - A row gets `no projection: the numbers are too large` if its setback distance is past that number,
   or if in any year up to the horizon a contender's position, widened error or moved position is.
   That holds even on the seaward side. A horizon that's out of range is noted instead of this.
-- If `--horizon` or `--baseline` is given twice, the last one counts.
+- For `setback_from`, a difference under 0.0000005 is a tie. So a row says `last_vintage` whenever
+  its `setback_distance` is below that. The line itself is still the most landward of all.
+- If `--since`, `--horizon` or `--baseline` is given twice, the last one counts.
 - A note on a fitted row doesn't change the exit code.
 - One bad or empty cell in a column that's read refuses the whole file, with its line and column. A
   misplaced quote in any column does too, and is reported first, with just its line.
@@ -65,4 +70,4 @@
   alphabets that look alike still make different names.
 - Transects' names are case-sensitive, and are printed as they came, with no marks against
   spreadsheet formulas.
-- Transects are printed in the order of their first rows.
+- Transects are printed in the order of their first rows, even if `--since` leaves those rows out.
