@@ -1,4 +1,4 @@
-// retreat-fit [--horizon YEAR --baseline land|sea] [FILE]
+// retreat-fit [--since YEAR] [--horizon YEAR --baseline land|sea] [FILE]
 //
 // Reads shoreline positions, and prints each transect's model, rates and standard errors, and
 // its setback line if there's a horizon.
@@ -15,6 +15,7 @@ import ./survey
 // small-sample AIC, and prints its rates and standard errors as CSV.
 data Options {
   file: cli.FileOrDash?,  // CSV with transect, year, position and uncertainty (default: stdin)
+  since: Int?,            // fit only the rows of this year and later
   horizon: Int?,          // add a setback line for this year (needs --baseline)
   baseline: Baseline?,    // where the baseline lies: with land, smaller positions are landward
 }
@@ -22,7 +23,10 @@ data Options {
     baseline is none or horizon is not none, "--horizon is needed with --baseline"
 
 Options is cli.Cli {
-  file as "FILE", horizon as "--horizon YEAR", baseline as "--baseline SIDE"
+  file as "FILE",
+  since as "--since YEAR",
+  horizon as "--horizon YEAR",
+  baseline as "--baseline SIDE"
 }
 
 fn horizon_of(options: Options) -> Horizon? {
@@ -34,7 +38,7 @@ fn read_rows(file: cli.FileOrDash?) -> List<survey.Row> {
   survey.read_rows(input.read_all().into_text() else fail error.other("the input isn't UTF-8"))
 }
 
-fn analyze_all(rows: [survey.Row]) -> List<Transect> {
+fn analyze_all(rows: [survey.Row], since: Int?) -> List<Transect> {
   claim every row in rows { result.count(transect => transect.name == row.transect) == 1 }
   claim every transect in result {
     any row in rows { row.transect == transect.name }
@@ -42,12 +46,12 @@ fn analyze_all(rows: [survey.Row]) -> List<Transect> {
 
   claim result.map(transect => transect.name) == survey.names_in(rows)
   claim every transect in result {
-    own = survey.entries_named(rows, transect.name)
+    own = survey.kept_entries(rows, transect.name, since)
     identical(transect.analysis, selection.analyze(own))
       and selection.is_analysis_of(transect.analysis, own)
   }
 
-  survey.by_transect(rows)
+  survey.by_transect(rows, since)
     .map((name, entries) => { Transect { name, analysis: selection.analyze(entries) } })
 }
 
@@ -56,15 +60,16 @@ fn complain(exit_code: u8, message: Str) -> u8 {
 }
 
 // Returns the exit code.
-fn print_report(file: cli.FileOrDash?, horizon: Horizon?) -> u8 {
+fn print_report(file: cli.FileOrDash?, since: Int?, horizon: Horizon?) -> u8 {
   claim result <= 3
   claim (result == 2) == (read_rows failed _)
   claim (result == 3) == (io.with_stdout failed _)
   claim if result == 2 { io.printed() == "" }
   claim if result <= 1 {
     any read_rows(_) returned rows {
-      any analyze_all(given) returned transects {
+      any analyze_all(given, year) returned transects {
         identical(given, rows)
+          and year == since
           and io.printed() is some(output)
           and report.is_report_of(output, transects, horizon)
           and (result == 1)
@@ -74,7 +79,7 @@ fn print_report(file: cli.FileOrDash?, horizon: Horizon?) -> u8 {
   }
 
   rows = read_rows(file) catch e { return complain(2, "{e}") }
-  transects = analyze_all(rows)
+  transects = analyze_all(rows, since)
   io.with_stdout(add => add(report.to_csv(transects, horizon))) catch e {
     return complain(3, "the output is incomplete: {e}")
   }
@@ -87,9 +92,9 @@ fn print_report(file: cli.FileOrDash?, horizon: Horizon?) -> u8 {
 fn main() -> u8 {
   // What `print_report` claims is true of the whole run, unless the command line ends it first.
   claim print_report.calls.size + cli.report.calls.size == 1
-  claim every print_report(_, _) returned exit_code { result == exit_code }
+  claim every print_report(_, _, _) returned exit_code { result == exit_code }
   claim never uses Stdout except [print_report, cli.read, cli.report]
 
   options = cli.read<Options>("retreat-fit") catch e { return cli.report(e) }
-  print_report(options.file, horizon_of(options))
+  print_report(options.file, options.since, horizon_of(options))
 }

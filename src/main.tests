@@ -259,13 +259,17 @@ const line_columns =
   "projected_position,projected_position_se,setback_position,setback_distance,setback_from"
 
 // The rows are given as a file, and then on standard input.
-fn expect_lines(options: Str, rows: Str, expected: Str) {
-  result = CommandResult { stdout: output_header.replace("note", "{line_columns},note") + expected }
+fn expect_output(options: Str, rows: Str, stdout: Str) {
+  result = CommandResult { stdout }
   with_tool(() => {
     write_file("shorelines.csv", header + rows)
     expect run_command("{options} shorelines.csv") == result
     expect run_command(options, input: header + rows) == result
   })
+}
+
+fn expect_lines(options: Str, rows: Str, expected: Str) {
+  expect_output(options, rows, output_header.replace("note", "{line_columns},note") + expected)
 }
 
 test "a line for each model, and none without a fit" with scenarios {
@@ -458,12 +462,137 @@ test "a missing or bad option is refused by name" with scenarios {
   })
 }
 
-test "the help gives both options" with scenarios {
+test "the help gives every option" with scenarios {
   with_tool(() => {
     help = run_command("--help").stdout
     expect help.contains("--horizon YEAR") and help.contains("--baseline SIDE")
     expect help.contains("one of land, sea")
+    expect help.contains("--since YEAR")
   })
+}
+
+const groin = "groin,1938,386.0,10\ngroin,1955,348.5,7\ngroin,1972,317.2,5\ngroin,1979,302.6,4\n"
+  + "groin,1980,299.1,4\ngroin,1988,297.9,4\ngroin,1998,292.0,2.5\ngroin,2006,290.1,1.5\n"
+  + "groin,2014,286.2,1\ngroin,2022,283.3,0.7\n"
+
+const bluff = "bluff,1938,150.0,10\nbluff,1972,171.0,5\nbluff,1984,176.2,2\nbluff,1992,171.1,2\n"
+  + "bluff,2000,163.9,1.5\nbluff,2008,152.6,1\nbluff,2015,141.3,1\nbluff,2022,127.4,0.5\n"
+
+const groin_since_1980 = "groin,6,1980,2022,linear,-0.393943,0.057406,-0.393943,0.057406,0.000000,,"
+  + "0.385780,-0.393943,0.057406,8.385780,18.384169,18.385780,"
+
+const bluff_since_1980 = "bluff,6,1984,2022,accelerating,-1.285164,0.046968,-2.126605,0.104302,"
+  + "-0.044286,0.006626,0.154196,-1.475637,0.124990,52.830594,18.154196,62.830594,"
+
+fn expect_rows_with(options: Str, rows: Str, expected: Str) {
+  expect_output(options, rows, output_header + expected)
+}
+
+test "only the rows of the year given and later are fitted" with scenarios {
+  expect_rows_with("--since 1980", groin + bluff, "{groin_since_1980}\n{bluff_since_1980}\n")
+}
+
+test "the line, and whether its horizon is far, go by the rows that are kept" with scenarios {
+  expect_lines(
+    "--since 1980 --horizon 2062 --baseline land",
+    groin + bluff,
+    "{groin_since_1980}267.509750,2.706581,262.096588,21.203412,linear,\n"
+      + "{bluff_since_1980}6.907727,9.536880,-12.166034,139.566034,accelerating,{far_horizon}\n",
+  )
+}
+
+const four_and_three = "four,1950,90.0,6\nfour,1970,84.0,5\nfour,1990,71.5,3\nfour,2000,66.0,2\n"
+  + "four,2010,62.4,1\nfour,2020,56.9,1\n"
+  + "three,1950,40.0,6\nthree,1970,44.0,5\nthree,1989,47.0,3\nthree,2000,45.5,2\n"
+  + "three,2010,43.1,1\nthree,2020,41.0,1\n"
+
+test "years that are left out don't count toward a model's minimum" with scenarios {
+  expect_rows_with(
+    "--since 1990",
+    four_and_three,
+    "four,4,1990,2020,linear,-0.483358,0.079645,-0.483358,0.079645,0.000000,,0.404104,"
+      + "-0.483358,0.079645,16.404104,,,\n"
+      + "three,3,2000,2020,none,,,,,,,,,,,,,too few distinct years for any model\n",
+  )
+}
+
+test "a year that no row is before changes nothing" with scenarios {
+  expect_rows_with(
+    each("", "--since 1950", "--since 0", "--since -500"),
+    four_and_three,
+    "four,6,1950,2020,linear,-0.491775,0.054900,-0.491775,0.054900,0.000000,,0.696298,"
+      + "-0.491775,0.054900,8.696298,18.679819,18.696298,\n"
+      + "three,6,1950,2020,linear,-0.093606,0.057026,-0.093606,0.057026,0.000000,,4.377295,"
+      + "-0.093606,0.057026,12.377295,18.319820,22.377295,\n",
+  )
+}
+
+test "old rows are left out wherever they stand, and a wild one fails no fit" with scenarios {
+  expect_rows_with(
+    "--since 1995",
+    "fill,2012,208.3,1\nfill,1995,224.0,2\nspit,2020,65.2,0.5\nfill,1994,161.0,2\n"
+      + "spit,1850,1e20,1\nfill,2021,199.4,0.5\nspit,1995,77.0,2\nfill,1995,227.0,4\n"
+      + "spit,2004,72.0,1.5\nfill,2003,217.5,1.5\nspit,2012,69.4,1\nfill,1994,163.0,1\n",
+    "fill,4,1995,2021,linear,-0.983875,0.055334,-0.983875,0.055334,0.000000,,0.113304,"
+      + "-0.983875,0.055334,16.113304,,,\n"
+      + "spit,4,1995,2020,linear,-0.462971,0.062758,-0.462971,0.062758,0.000000,,0.408999,"
+      + "-0.462971,0.062758,16.408999,,,\n",
+  )
+}
+
+const abandoned = "old,1940,9,1\nold,1950,8,1\nold,1960,7,1\nold,1979,5,1\n"
+
+test "a transect with no row left is still reported, with no years and no line" with scenarios {
+  expect_rows_with(
+    "--since 1980",
+    abandoned + groin,
+    "old,0,,,none,,,,,,,,,,,,,too few distinct years for any model\n{groin_since_1980}\n",
+  )
+
+  expect_lines(
+    "--since 1980 --horizon 2062 --baseline land",
+    abandoned,
+    "old,0,,,none,,,,,,,,,,,,,,,,,,too few distinct years for any model\n",
+  )
+}
+
+test "a row that's left out still gives its transect its place" with scenarios {
+  expect_rows_with(
+    "--since 1980",
+    "bluff,1900,140,20\n" + groin + bluff,
+    "{bluff_since_1980}\n{groin_since_1980}\n",
+  )
+}
+
+test "a row that would be left out is still checked" with scenarios {
+  with_tool(() => {
+    expect run_command("--since 1980", input: header + groin.replace("348.5,7", "348.5,0"))
+      == refusal("uncertainty: has to be a number above zero, on line 3")
+    expect run_command("--since 1980", input: header + "groin\u{a0},1900,400,9\n" + groin)
+      == refusal("transect: looks like the name on line 2 but is typed differently, on line 3")
+  })
+}
+
+test "a missing or bad year to fit from is refused by name" with scenarios {
+  (options, message) = each(
+    ("--since 1980.5", "--since has to be an integer"),
+    ("--since in.csv", "--since has to be an integer"),
+    ("--since=", "--since has to be an integer"),
+    ("--since", "--since needs a value after it: YEAR"),
+    (
+      "--since --horizon 2062 --baseline land",
+      "--since needs a value after it, and a value that starts with a dash has to be joined to it",
+    ),
+    ("--since 99999999999999999999", "--since is out of range"),
+  )
+
+  with_tool(() => {
+    expect run_command(options, input: header + groin) == refusal("{message} (see --help)")
+  })
+}
+
+test "of two years to fit from, the last counts" with scenarios {
+  expect_rows_with("--since {each(1950, 2010)} --since 1980", groin, "{groin_since_1980}\n")
 }
 
 type Name = north | south

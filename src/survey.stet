@@ -126,9 +126,11 @@ fn Row.entry(self) -> Vintage {
   Vintage { year: @year, position: @position, uncertainty: @uncertainty }
 }
 
-pub spec fn entries_named(rows: [Row], name: Str) -> [Vintage] {
+pub spec fn is_left_out(row: Row, since: Int?) -> Bool { since is some(year) and row.year < year }
+
+pub spec fn kept_entries(rows: [Row], name: Str, since: Int?) -> [Vintage] {
   rows
-    .filter(row => row.transect == name)
+    .filter(row => row.transect == name and not is_left_out(row, since))
     .map(row => Vintage { year: row.year, position: row.position, uncertainty: row.uncertainty })
 }
 
@@ -139,16 +141,22 @@ pub spec fn names_in(rows: [Row]) -> [Text] {
   if earlier.has(last.transect) { earlier } else { earlier + [last.transect] }
 }
 
-pub fn by_transect(rows: [Row]) -> Map<Text, List<Vintage>> {
+// Leaves out the entries from before `since`. A transect keeps its place even if none is left.
+pub fn by_transect(rows: [Row], since: Int?) -> Map<Text, List<Vintage>> {
   claim every row in rows { result.has(row.transect) }
   claim every name, _ in result {
     any row in rows { row.transect == name }
   }
 
-  claim every name, entries in result { identical(entries, entries_named(rows, name)) }
+  claim every name, entries in result { identical(entries, kept_entries(rows, name, since)) }
   claim result.keys() == names_in(rows)
 
   var transects = Map<Text, List<Vintage>>()
-  for row in rows { transects.get_or_insert(row.transect, []).push(row.entry()) }
+  for row in rows {
+    edit entries = transects.get_or_insert(row.transect, [])
+    if since is some(year) and row.year < year { continue }
+    entries.push(row.entry())
+  }
+
   transects
 }
