@@ -636,3 +636,21 @@ test "a horizon changes no old column but the note, and only adds to that" (
     }
   })
 }
+
+// The years run from before every sample's to after them all.
+type SinceYear = Int where 1999 <= it <= 2010
+
+test "fitting from a year on is like trimming the file, but loses and moves no transect" (
+  samples: List<Sample>,
+  since: SinceYear,
+) with scenarios {
+  (options, empty_cells) = each(("", 13), ("--horizon 2015 --baseline sea", 18))
+  with_tool(() => {
+    names = results_for(samples, options).map(row => Text(row.cut(',').0))
+    trimmed = results_for(samples.filter(row => row.year >= since), options)
+    expect results_for(samples, "--since {since} {options}") == names.map(name => {
+      trimmed.first_where(row => row.starts_with("{name},"))
+        else "{name},0,,,none{",".repeat(empty_cells)}too few distinct years for any model"
+    })
+  })
+}

@@ -18,6 +18,11 @@ test "$(grep -c ',accelerating,far horizon: ' lines.out)" -eq 20000
 cut -d, -f1-17 coast.out > before
 cut -d, -f1-17 lines.out | cmp - before
 
+# Fitting from a year on gives what trimming the file by hand does.
+"$PROGRAM" --since 1960 coast.csv > since.out
+test "$(grep -c '^T[0-9]*,7,1960,2020,' since.out)" -eq 20000
+awk -F, 'NR == 1 || $2 >= 1960' coast.csv | "$PROGRAM" | cmp - since.out
+
 awk 'BEGIN {
   print "transect,year,position,uncertainty"
   for (year = 0; year < 20000; year++) printf "long,%d,%.4f,1\n", year, 500 * exp(-year / 4000)

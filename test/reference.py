@@ -99,6 +99,8 @@ def saturating(points, span):
 
 
 def expected_cells(entries):
+    if not entries:
+        return {"vintages": 0, "model": "none"}
     years = sorted({year for year, _, _ in entries})
     points = []
     for year in years:
@@ -200,9 +202,10 @@ def agrees(found, expected):
     return found != "" and abs(Decimal(found) - expected) <= Decimal("1e-6")
 
 
-def check_run(rows, fitted, horizon=None, baseline=None):
+def check_run(rows, fitted, horizon=None, baseline=None, since=None):
     """Runs the program, compares every cell, and returns its rows."""
     options = ["--horizon", str(horizon), "--baseline", baseline] if horizon else []
+    options += ["--since", str(since)] if since else []
     output = subprocess.run([os.environ["PROGRAM"], *options], capture_output=True, text=True, check=True,
                             input="transect,year,position,uncertainty\n" + "".join(rows)).stdout
     results = list(csv.DictReader(io.StringIO(output)))
@@ -231,6 +234,16 @@ def main():
     for horizon, baseline in [(2015, "sea"), (2075, "land"), (2075, "sea"), (2210, "land")]:
         sources = {row["setback_from"] for row in check_run(rows, fitted, horizon, baseline)}
         assert sources == {"", "last_vintage", *PARAMETER_COUNTS}, (horizon, baseline, sources)
+
+    # The program gets every row, and the plain version gets only those that are kept. Fitting again
+    # is slow, so this takes a quarter of the transects.
+    kept = {name: expected_cells([entry for entry in transects[name] if entry[0] >= 1970])
+            for name in list(transects)[::4]}
+    their_rows = [row for row in rows if row.split(",")[0] in kept]
+    check_run(their_rows, kept, 2075, "land", since=1970)
+    results = check_run(their_rows, kept, since=1970)
+    assert {row["model"] for row in results} == {"none", *PARAMETER_COUNTS}
+    assert any(row["vintages"] == "0" for row in results)
 
 
 main()
