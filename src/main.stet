@@ -55,6 +55,25 @@ fn analyze_all(rows: [survey.Row], since: Int?) -> List<Transect> {
     .map((name, entries) => { Transect { name, analysis: selection.analyze(entries) } })
 }
 
+// The report is made from these transects, and nothing else of the rows reaches it.
+pub proof fn old_measurements_are_ignored(a: [survey.Row], b: [survey.Row], since: Int) {
+  require survey.differ_only_before(a, b, since)
+  claim if analyze_all(a, since) returns first and analyze_all(b, since) returns second {
+    identical(first, second)
+  }
+
+  survey.old_measurements_are_ignored(a, b, since)
+}
+
+pub proof fn early_year_changes_nothing(rows: [survey.Row], since: Int) {
+  require every row in rows { row.year >= since }
+  claim if analyze_all(rows, since) returns cut and analyze_all(rows, none) returns whole {
+    identical(cut, whole)
+  }
+
+  survey.early_year_changes_nothing(rows, since)
+}
+
 fn complain(exit_code: u8, message: Str) -> u8 {
   io.report(exit_code, "retreat-fit: {system.unquoted_line(message)}")
 }

@@ -297,9 +297,12 @@ spec fn under(row: [Text], heading: Str) -> Text? { row.get(try headings_of(row)
 
 spec fn shows_record(row: [Text], record: [Vintage]) -> Bool {
   under(row, "vintages") == "{record.size}"
-    and (record.is_empty()
-      or (under(row, "first_year") == "{record[0].year}"
-        and under(row, "last_year") == "{record[record.size - 1].year}"))
+    and if record.is_empty() {
+      under(row, "first_year") == "" and under(row, "last_year") == ""
+    } else {
+      under(row, "first_year") == "{record[0].year}"
+        and under(row, "last_year") == "{record[record.size - 1].year}"
+    }
 }
 
 spec fn shows_estimate(

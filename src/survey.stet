@@ -160,3 +160,33 @@ pub fn by_transect(rows: [Row], since: Int?) -> Map<Text, List<Vintage>> {
 
   transects
 }
+
+// The two tables are the same, but for the positions and uncertainties from before `since`.
+pub spec fn differ_only_before(a: [Row], b: [Row], since: Int) -> Bool {
+  a.size == b.size and every at, row in a {
+    row.transect == b[at].transect
+      and row.year == b[at].year
+      and (row.year < since or identical(row, b[at]))
+  }
+}
+
+pub proof fn old_measurements_are_ignored(a: [Row], b: [Row], since: Int) {
+  require differ_only_before(a, b, since)
+  claim names_in(a) == names_in(b)
+  claim every name: Text {
+    identical(kept_entries(a, name, since), kept_entries(b, name, since))
+  }
+
+  if not a.is_empty() {
+    old_measurements_are_ignored(a[..a.size - 1], b[..b.size - 1], since)
+  }
+}
+
+pub proof fn early_year_changes_nothing(rows: [Row], since: Int) {
+  require every row in rows { row.year >= since }
+  claim every name: Text {
+    identical(kept_entries(rows, name, since), kept_entries(rows, name, none))
+  }
+
+  if not rows.is_empty() { early_year_changes_nothing(rows[..rows.size - 1], since) }
+}
