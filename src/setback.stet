@@ -88,6 +88,7 @@ fn limit_of(fit: Fit, record: [Vintage], years_ahead: Size, baseline: Baseline) 
   curve = fits.curve_of(fit, record)
   var position = project(fit, record, curve, 0).with_margin(baseline)
   for ahead in 1..years_ahead + 1 {
+    // The limit is seaward of none of the years so far.
     invariant covers_fit(position, fit, record, ahead - 1, baseline)
 
     // It is also one of those years' own positions, and no farther landward.
