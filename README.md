@@ -116,6 +116,30 @@ scatter. The line is the most landward of all those and of the last vintage's po
   projection`, if the horizon is before `last_year` or over 200 years after it, or if a number is
   too large to hold. That doesn't change the exit code.
 
+## Fitting from a given year
+
+A groin, a jetty or a beach fill changes how a shore moves, and none of the models has such a break.
+`--since YEAR` fits only the rows of that year and later, with or without a horizon. In this example,
+a shore lost 2 m a year until a groin was built in 1980, and 0.4 m a year since:
+
+    out/retreat-fit --since 1980 --horizon 2060 --baseline land example/groin.csv
+
+Its whole record is read as leveling off, which puts the line too far seaward:
+
+                      vintages  first_year  model       latest_rate  setback_distance
+    without --since   10        1938        saturating  -0.237542    7.986370
+    with --since      6         1980        linear      -0.393943    20.190280
+
+**Take the year from what was built or done on the shore, and not from the answer that it gives.**
+The standard errors don't allow for trying several years and keeping one.
+
+- The year is a whole number, and applies to every transect in the file. The output doesn't record
+  it, so keep the command with the results.
+- Every number and note goes by the rows that are kept, including the line and `far horizon`.
+- A transect that's left with fewer than four years is still reported, without a fit. If it has none
+  left, `vintages` is 0, and `first_year` and `last_year` are empty.
+- The whole file is still checked, so a bad cell in an older row refuses it.
+
 ## What's proved, and what's tested
 
 Proved, from the rows that were read to the text that's printed, for every run that returns:
@@ -123,7 +147,11 @@ Proved, from the rows that were read to the text that's printed, for every run t
   None is lost, repeated, renamed or made up.
 - No two transects have names that look the same. Working out how a name looks is only tested.
 - A transect's result comes from its own rows alone, and is the same whatever order they're in.
-- Merging leaves exactly one vintage for each year that has an entry, and no other.
+- With `--since`, it comes from exactly its rows of that year and later, and the position and the
+  uncertainty of an older row change nothing. A year that no row is before gives the same results as
+  leaving the option out.
+- Merging leaves exactly one vintage for each year that has a kept entry, and no other. `vintages`,
+  `first_year` and `last_year` are their count and range, and the years are empty if there are none.
 - No model is fitted with fewer distinct years than its parameter count plus two. A transect is left
   without a fit for lack of years exactly when it has fewer than four. Otherwise it's left without
   one exactly when the fit of a model that qualifies fails.
