@@ -142,58 +142,76 @@ The standard errors don't allow for trying several years and keeping one.
 
 ## What's proved, and what's tested
 
-Proved, from the rows that were read to the text that's printed, for every run that returns:
+The proofs cover how rows are grouped, how a model is chosen, how a line is drawn, and what's printed
+where. **They don't cover the fitting itself.** They take each fit as it comes, and would still hold
+if its numbers were wrong, or if it failed needlessly. They start from the rows and options as they
+were read, and are about runs that finish.
+
+### Proved
+
+Transects and years:
 - The output is the headings, and then one row for each transect, in the order of their first rows.
   None is lost, repeated, renamed or made up.
-- No two transects have names that look the same. Working out how a name looks is only tested.
+- No two transects have names that the program takes to look the same. Its idea of how a name looks
+  is only tested, and misses control characters such as NUL, so one of those can split a transect.
 - A transect's result comes from its own rows alone, and is the same whatever order they're in.
 - With `--since`, it comes from exactly its rows of that year and later, and the position and the
   uncertainty of an older row change nothing. A year that no row is before gives the same results as
   leaving the option out.
-- Merging leaves exactly one vintage for each year that has a kept entry, and no other. `vintages`,
+- Merging leaves exactly one vintage for each year that has a kept row, and no other. `vintages`,
   `first_year` and `last_year` are their count and range, and the years are empty if there are none.
-- No model is fitted with fewer distinct years than its parameter count plus two. A transect is left
-  without a fit for lack of years exactly when it has fewer than four. Otherwise it's left without
-  one exactly when the fit of a model that qualifies fails.
+
+The choice of model:
+- No model is fitted with fewer distinct years than its parameter count plus two.
+- A transect has no fit exactly when it has fewer than four years, or when a model that it has enough
+  years for can't be fitted. It then has a note, and no rate, standard error, chi-square, AICc or line.
 - Each AICc is the formula above, for that model's chi-square, its parameter count and the count of
   distinct years, rounded to six places.
-- If a model is chosen, every model that qualifies was compared, and none has a lower AICc. A tie
-  goes to the linear model, and then to the accelerating one.
+- If a model is chosen, it was compared with every model that there are enough years for, and none has
+  a lower AICc. A tie goes to the linear model, and then to the accelerating one.
+
+Rates and notes:
 - The printed `model` is the chosen one, and the rates and `chi_square` are its own, whatever the
   scatter. `linear_rate` is the linear model's, and each AICc is in its own model's column.
 - Each standard error is its own fit's, widened by that fit's scatter as above, and never narrowed.
-  It's empty only if the fit gave none, or if widening overflows.
-- A transect without a fit has a note, and no rate, standard error, chi-square, AICc or line.
+  It's empty only if the fit gave none, or if widening makes it too large to hold.
 - An accelerating row is noted as turned around or slowing down by the rule above. With neither
   note, its latest rate is at least as large as its mean rate, and never in the opposite direction.
-- A saturating row is warned about its latest rate exactly when that has no standard error, or a
-  widened one that's at least as large.
-- A row's note ends with `poor fit` exactly when its printed `chi_square` is over the limit above.
-  A fitted row has no notes but these and the one on its line, which comes between them.
-- A setback line is exactly the most landward of the positions above, so it's never seaward of the
-  last vintage, or of where a contender puts the shore in any year up to the horizon. Its distance,
-  its source and the chosen model's projection are as above, and each is in its own column.
-- Of two horizons that both give a transect a line, the later never gives a smaller distance.
-- A fitted row has a line unless its horizon is out of range, or a number for it can't be worked out
-  as a finite one. Its note says which. A line is noted as far exactly by the rule above.
-- Asking for a horizon changes no old column but `note`.
-- If the input is refused, no results are printed, and the exit code is 2. It's 3 exactly when
-  writing the results fails. Otherwise it's 1 if a fit failed, and 0 if none did. A run that's ended
-  by a closed pipe doesn't return, so its 141 is only tested.
+- A saturating row is warned about its latest rate exactly when that rate has no standard error, or
+  when the widened error is at least as large as the rate.
+- A fitted row is noted as a `poor fit` exactly when its printed `chi_square` is over the limit above.
+- A fitted row has at most three notes, in this order: on its latest rate, on its setback line, and
+  on a poor fit.
 
-The proofs take each fit as it comes, so they would still hold if its numbers were wrong, or if it
-failed needlessly. These are only tested:
+Setback lines:
+- A line is exactly the most landward of the positions that "Setback lines" lists. So it's never
+  seaward of the last vintage, or of where a contender puts the shore in any year from then to the
+  horizon. The five columns hold what that section says.
+- Of two horizons that both give a transect a line, the later never gives a smaller distance.
+- A fitted row has a line unless its horizon is out of range, or a number for it is too large to
+  hold. Its note says which. A line is noted as `far horizon` exactly by the rule above.
+- Asking for a horizon adds five columns, and changes no other but `note`.
+
+Exit codes, once the options are accepted:
+- If the input is refused, no results are printed, and the code is 2. It's 3 exactly when writing the
+  results fails. Otherwise it's 1 if a fit failed, and 0 if none did.
+
+### Only tested
+
 - The weighted averages, and each fit's chi-square, rates, later positions and standard errors
   before widening. They're compared with cases worked by hand, with textbook formulas on generated
   data, and with an independent 80-digit version in test/reference.py.
+- That the search finds the best saturating curve, and that a curve only wins by fitting better than
+  the linear model.
+- That fits of ordinary data don't fail, and that those past the limits in NOTES.md do.
 - That an ordinary shore's numbers are never too large for a line, that the chosen model is always a
   contender, and that the test of "at most 6 above" agrees with the printed AICc values.
-- That the search finds the best saturating curve, and that a curve only wins by fitting better than
-  the line.
-- That fits of ordinary data don't fail, and that those past the limits in NOTES.md do.
-- Reading the command line and the input: which rows are skipped, which are refused, and that the
-  rest are read as they were written.
-- Rounding a number and writing it in digits, and the wording of the notes.
+- Reading the input: which rows are skipped, which are refused, and that the rest are read as they
+  were written.
+- Reading the command line, and that the run uses the file, the years and the side that were given.
+- Rounding a number and writing it in digits, the wording of the notes, and exit code 141.
 
-Checked on every run: each number that's read or reported is finite, each uncertainty is above zero,
-no projection's standard error is negative, and no transect's name is blank.
+### Checked on every run
+
+Each number that's read or reported is finite, each uncertainty is above zero, no projection's
+standard error is negative, and no transect's name is blank.
