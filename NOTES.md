@@ -1,9 +1,7 @@
 # Notes
 
 ## Open questions about the spec
-- What should a transect show if all its rows are from before `--since`? The ticket doesn't say. By
-  rule 2 it's still reported, so for now it has 0 `vintages`, an empty `first_year` and `last_year`,
-  and the usual note for too few years.
+None.
 
 ## Rules that must always hold
 1. No model is fitted to a transect with fewer distinct years than its parameter count plus two.

@@ -136,8 +136,8 @@ The standard errors don't allow for trying several years and keeping one.
 - The year is a whole number, and applies to every transect in the file. The output doesn't record
   it, so keep the command with the results.
 - Every number and note goes by the rows that are kept, including the line and `far horizon`.
-- A transect that's left with fewer than four years is still reported, without a fit. If it has none
-  left, `vintages` is 0, and `first_year` and `last_year` are empty.
+- A transect that's left with fewer than four years is still reported, in its place, with no fit and
+  the usual note. If it has none left, `vintages` is 0, and `first_year` and `last_year` are empty.
 - The whole file is still checked, so a bad cell in an older row refuses it.
 
 ## What's proved, and what's tested
