@@ -654,3 +654,56 @@ test "fitting from a year on is like trimming the file, but loses and moves no t
     })
   })
 }
+
+const no_acceleration = "no acceleration allowed for: the record has too few years"
+
+test "a linear row says so when the accelerating model has no part in its line" with scenarios {
+  expect_lines(
+    "--horizon 2070 --baseline land",
+    "five,1955,200,5\nfive,1972,189.5,4\nfive,1988,175.9,3\nfive,2004,158.7,1.5\n"
+      + "five,2021,136.5,0.5\n"
+      + "seven,1990,100,2\nseven,1995,100,2\nseven,2000,100,2\nseven,2005,100,2\n"
+      + "seven,2010,100,2\nseven,2015,100,2\nseven,2020,100,2\n"
+      + "eight,1990,100,2\neight,1995,100,2\neight,2000,100,2\neight,2005,100,2\n"
+      + "eight,2010,100,2\neight,2015,100,2\neight,2020,100,2\neight,2008,100,2\n"
+      + "contends,1955,211.7,5\ncontends,1972,196.1,4\ncontends,1988,181.0,3\n"
+      + "contends,2004,159.8,1.5\ncontends,2021,132.3,0.5\n"
+      + "misses,1955,211.8,5\nmisses,1972,196.1,4\nmisses,1988,181.0,3\nmisses,2004,159.8,1.5\n"
+      + "misses,2021,132.3,0.5\n"
+      + "all_three,1990,100,1\nall_three,2000,90,1\nall_three,2010,92,1\nall_three,2020,81,1\n",
+    "five,5,1955,2021,linear,-1.111038,0.077971,-1.111038,0.077971,0.000000,,9.342754,"
+      + "-1.111038,0.077971,19.342754,30.000011,39.342754,"
+      + "82.336702,4.184562,73.967579,62.532421,linear,{no_acceleration}\n"
+      + "seven,7,1990,2020,linear,0.000000,0.075593,0.000000,0.075593,0.000000,,0.000000,"
+      + "0.000000,0.075593,7.000000,14.000000,14.000000,"
+      + "100.000000,4.971346,90.057307,9.942693,linear,{far_horizon}; {no_acceleration}\n"
+      + "eight,8,1990,2020,linear,0.000000,0.075171,0.000000,0.075171,0.000000,,0.000000,"
+      + "0.000000,0.075171,6.400000,12.000000,12.000000,"
+      + "100.000000,4.909134,31.202747,68.797253,accelerating,{far_horizon}\n"
+      + "contends,5,1955,2021,linear,-1.368955,0.096209,-1.368955,0.096209,0.000000,,14.224384,"
+      + "-1.368955,0.096209,24.224384,30.204064,44.224384,"
+      + "65.570607,5.163322,3.923634,128.376366,accelerating,{poor_fit}\n"
+      + "misses,5,1955,2021,linear,-1.369442,0.095903,-1.369442,0.095903,0.000000,,14.134255,"
+      + "-1.369442,0.095903,24.134255,30.212733,44.134255,"
+      + "65.545833,5.146939,55.251956,77.048044,linear,{no_acceleration}; {poor_fit}\n"
+      + "all_three,4,1990,2020,linear,-0.550000,0.177482,-0.550000,0.177482,0.000000,,31.500000,"
+      + "-0.550000,0.177482,47.500000,,,"
+      + "55.000000,11.705768,31.588464,49.411536,linear,"
+      + "{far_horizon}; {no_acceleration}; {poor_fit}\n",
+  )
+}
+
+// The example survey's first transect, which is speeding up.
+const example_bluff = "bluff,1938,212.4,7.5\nbluff,1955,207.9,5\nbluff,1972,196.1,4\n"
+  + "bluff,1988,181.0,3\nbluff,2004,159.8,1.5\nbluff,2021,132.3,0.5\n"
+
+test "a year to fit from doesn't quietly take the acceleration out of a line" with scenarios {
+  expect_lines(
+    "--since 1960 --horizon 2070 --baseline land",
+    example_bluff + "three,1955,44,5\nthree,1988,40.2,3\nthree,2004,37.7,1.5\nthree,2021,31,0.5\n",
+    "bluff,4,1972,2021,linear,-1.448982,0.097795,-1.448982,0.097795,0.000000,,6.796541,"
+      + "-1.448982,0.097795,22.796541,,,"
+      + "61.499651,5.166197,51.167256,81.132744,linear,{no_acceleration}\n"
+      + "three,3,1988,2021,none,,,,,,,,,,,,,,,,,,too few distinct years for any model\n",
+  )
+}
