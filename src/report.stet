@@ -171,6 +171,14 @@ fn line_cells(
 
   claim result.1 == line_note_for(chosen, candidates, record, horizon)
 
+  // Nobody takes a straight line's setback for one that's safe from an acceleration, when it isn't.
+  claim if chosen.model == :linear
+      and horizon is some(given)
+      and setback.line_for(chosen, candidates, record, given) returns drawn {
+    setback.allows_for_acceleration(drawn, candidates, record, given)
+      or result.1.ends_with("no acceleration allowed for: the record has too few years")
+  }
+
   wanted = horizon else return (LineCells {}, "")
   line = setback.line_for(chosen, candidates, record, wanted) catch reason {
     return (LineCells {}, reason.message)

@@ -271,6 +271,19 @@ spec fn is_placed_right(
     and line.distance == (line.position - last.position).abs()
 }
 
+// The line is seaward of nowhere that the accelerating model allows for, up to the horizon.
+pub spec fn allows_for_acceleration(
+  line: Line,
+  candidates: [Fit],
+  record: [Vintage],
+  horizon: Horizon,
+) -> Bool {
+  any fit in candidates {
+    fit.model == :accelerating
+      and covers_fit(line.position, fit, record, lead(record, horizon), horizon.baseline)
+  }
+}
+
 spec fn is_too_large(chosen: Fit, candidates: [Fit], record: [Vintage], horizon: Horizon) -> Bool {
   last = record.last() else return false
   years = lead(record, horizon)
