@@ -26,6 +26,8 @@ None.
     line.
 14. The position and the uncertainty of a row from before `--since` never affect a printed number.
 15. A `--since` year that no row is before gives the same output as leaving the option out.
+16. A `linear` row's setback line either allows for the accelerating model, or has a note that it
+    doesn't.
 
 ## Other rules
 - Years are whole numbers. One such as 1998.5 is refused, and not rounded.
@@ -39,7 +41,8 @@ None.
 - A saturating model whose best fit is the straight line still gets an AICc, with three parameters.
 - AICc values are rounded to the six places that are printed before they're compared, so that
   rounding errors don't decide a tie. That stops working once chi-square is over about 1e9, and
-  over 1e15 they can even make a curve beat a line that fits as well.
+  over 1e15 they can even make a curve beat a line that fits as well. They can then also keep the
+  parabola from contending, so that eight or more vintages get `no acceleration allowed for`.
 - If a model that qualifies can't be fitted, the transect gets no model at all, since that one might
   have been the best.
 - A fit fails, with a note, if the arithmetic overflows or Gauss-Newton doesn't converge. It also

@@ -112,6 +112,11 @@ scatter. The line is the most landward of all those and of the last vintage's po
 - A saturating fit that's already level at the second vintage stays at that level, with that level's
   standard error.
 - `note` says `far horizon` if the horizon is further from `last_year` than `first_year` is.
+- `note` says `no acceleration allowed for` if the row has a line, its model is `linear`, and the
+  accelerating model isn't a contender, whether or not there were enough years to fit it. If the
+  shore is speeding up, that line may be far too seaward. This only happens with four to seven
+  vintages, since from eight on the parabola is never more than 5.6 behind the linear model. **So an
+  eighth vintage can move a line far landward,** even if it agrees with the other seven.
 - The five cells are empty for a transect without a fit. They're also empty, with a note of `no
   projection`, if the horizon is before `last_year` or over 200 years after it, or if a number is
   too large to hold. That doesn't change the exit code.
@@ -180,8 +185,8 @@ Rates and notes:
 - A saturating row is warned about its latest rate exactly when that rate has no standard error, or
   when the widened error is at least as large as the rate.
 - A fitted row is noted as a `poor fit` exactly when its printed `chi_square` is over the limit above.
-- A fitted row has at most three notes, in this order: on its latest rate, on its setback line, and
-  on a poor fit.
+- A fitted row's notes come in this order: on its latest rate, `no projection` or `far horizon`, `no
+  acceleration allowed for`, and `poor fit`. It has no others.
 
 Setback lines:
 - A line is exactly the most landward of the positions that "Setback lines" lists. So it's never
@@ -189,7 +194,10 @@ Setback lines:
   horizon. The five columns hold what that section says.
 - Of two horizons that both give a transect a line, the later never gives a smaller distance.
 - A fitted row has a line unless its horizon is out of range, or a number for it is too large to
-  hold. Its note says which. A line is noted as `far horizon` exactly by the rule above.
+  hold. Its note says which. A line is noted as `far horizon`, and as `no acceleration allowed for`,
+  exactly by the rules above.
+- A `linear` row's line has that second note, or else is never seaward of the accelerating model's
+  position, with its margin, in any year up to the horizon.
 - Asking for a horizon adds five columns, and changes no other but `note`.
 
 Exit codes, once the options are accepted:
@@ -206,6 +214,8 @@ Exit codes, once the options are accepted:
 - That fits of ordinary data don't fail, and that those past the limits in NOTES.md do.
 - That an ordinary shore's numbers are never too large for a line, that the chosen model is always a
   contender, and that the test of "at most 6 above" agrees with the printed AICc values.
+- That a line of eight or more vintages never gets `no acceleration allowed for`. Rounding can undo
+  that if its chi-square is over about 1e15.
 - Reading the input: which rows are skipped, which are refused, and that the rest are read as they
   were written.
 - Reading the command line, and that the run uses the file, the years and the side that were given.

@@ -272,6 +272,8 @@ fn expect_lines(options: Str, rows: Str, expected: Str) {
   expect_output(options, rows, output_header.replace("note", "{line_columns},note") + expected)
 }
 
+const no_acceleration = "no acceleration allowed for: the record has too few years"
+
 test "a line for each model, and none without a fit" with scenarios {
   expect_lines(
     "--horizon 2070 --baseline land",
@@ -290,7 +292,7 @@ test "a line for each model, and none without a fit" with scenarios {
       + "91.794377,0.984502,89.825373,3.174627,saturating,\n"
       + "spit,4,1955,2021,linear,-0.462465,0.049808,-0.462465,0.049808,0.000000,,0.352003,"
       + "-0.462465,0.049808,16.352003,,,"
-      + "42.492873,2.647728,37.197418,28.002582,linear,\n"
+      + "42.492873,2.647728,37.197418,28.002582,linear,{no_acceleration}\n"
       + "inlet,3,1988,2021,none,,,,,,,,,,,,,,,,,,too few distinct years for any model\n",
   )
 }
@@ -309,10 +311,10 @@ test "with the baseline at sea, larger positions are landward" with scenarios {
       + "479.288571,8.859000,497.006572,129.306572,accelerating,\n"
       + "steady,6,1970,2020,linear,0.500000,0.023905,0.500000,0.023905,0.000000,,0.000000,"
       + "0.500000,0.023905,8.000000,18.000000,18.000000,"
-      + "150.000000,1.838737,153.677473,28.677473,linear,\n"
+      + "150.000000,1.838737,153.677473,28.677473,linear,{no_acceleration}\n"
       + "gaining,6,1970,2020,linear,-0.500000,0.023905,-0.500000,0.023905,0.000000,,0.000000,"
       + "-0.500000,0.023905,8.000000,18.000000,18.000000,"
-      + "50.000000,1.838737,76.447494,1.447494,linear,\n",
+      + "50.000000,1.838737,76.447494,1.447494,linear,{no_acceleration}\n",
   )
 }
 
@@ -334,7 +336,7 @@ test "a model up to 6 behind in AICc can set the line, and one just past that ca
       + "39.000000,1.478197,15.481697,48.518303,accelerating,\n"
       + "out,6,1950,2020,linear,-0.500000,0.016330,-0.500000,0.016330,0.000000,,3.920400,"
       + "-0.500000,0.016330,11.920400,18.000000,21.920400,"
-      + "39.000000,1.478197,36.043606,27.966394,linear,\n",
+      + "39.000000,1.478197,36.043606,27.966394,linear,{no_acceleration}\n",
   )
 }
 
@@ -359,13 +361,13 @@ test "a line counts on neither a retreat turning back nor land yet to be gained"
       + "146.000000,3.317432,126.047253,3.952747,accelerating,{slowing_down}\n"
       + "gaining,6,1970,2020,linear,0.500000,0.023905,0.500000,0.023905,0.000000,,0.000000,"
       + "0.500000,0.023905,8.000000,18.000000,18.000000,"
-      + "145.000000,1.606534,123.552506,1.447494,linear,\n"
+      + "145.000000,1.606534,123.552506,1.447494,linear,{no_acceleration}\n"
       + "bumpy,8,1950,2020,linear,0.526190,0.031256,0.526190,0.031256,0.000000,,24.619048,"
       + "0.526190,0.031256,31.019048,33.738095,36.619048,"
       + "155.714286,2.451167,132.051590,3.948410,linear,{poor_fit}\n"
       + "storm,6,1970,2020,linear,0.490296,0.031237,0.490296,0.031237,0.000000,,3.881402,"
       + "0.490296,0.031237,11.881402,21.546798,21.573317,"
-      + "144.256065,2.226525,113.000000,0.000000,last_vintage,\n",
+      + "144.256065,2.226525,113.000000,0.000000,last_vintage,{no_acceleration}\n",
   )
 }
 
@@ -385,7 +387,7 @@ test "a far horizon is noted after the latest rate's note, and before a poor fit
       + "100.200000,0.447214,99.305573,0.694427,saturating,{already_level}; {far_horizon}\n"
       + "twice,4,1990,2020,linear,-0.500000,0.042527,-0.500000,0.042527,0.000000,,0.000000,"
       + "-0.500000,0.042527,16.000000,,,"
-      + "41.500000,4.327461,32.845079,52.154921,linear,{far_horizon}\n"
+      + "41.500000,4.327461,32.845079,52.154921,linear,{far_horizon}; {no_acceleration}\n"
       + "beach,8,1938,2022,linear,-0.320566,0.145285,-0.320566,0.145285,0.000000,,55.111807,"
       + "-0.320566,0.145285,61.511807,66.528808,65.961461,"
       + "132.884777,13.412401,11.555991,147.444009,accelerating,{far_horizon}; {poor_fit}\n",
@@ -407,10 +409,10 @@ test "a horizon before the last vintage, or over 200 years after it, gives no li
       + ",,,,,{out_of_reach}\n"
       + "same,4,1990,2020,linear,-0.500000,0.044721,-0.500000,0.044721,0.000000,,0.000000,"
       + "-0.500000,0.044721,16.000000,,,"
-      + "85.000000,0.836660,83.326680,1.673320,linear,\n"
+      + "85.000000,0.836660,83.326680,1.673320,linear,{no_acceleration}\n"
       + "old,4,1790,1820,linear,-0.500000,0.044721,-0.500000,0.044721,0.000000,,0.000000,"
       + "-0.500000,0.044721,16.000000,,,"
-      + "185.000000,9.628084,165.743832,119.256168,linear,{far_horizon}\n"
+      + "185.000000,9.628084,165.743832,119.256168,linear,{far_horizon}; {no_acceleration}\n"
       + "older,4,1790,1819,linear,-0.500000,0.046090,-0.500000,0.046090,0.000000,,0.000000,"
       + "-0.500000,0.046090,16.000000,,,"
       + ",,,,,{out_of_reach}\n"
@@ -496,7 +498,7 @@ test "the line, and whether its horizon is far, go by the rows that are kept" wi
   expect_lines(
     "--since 1980 --horizon 2062 --baseline land",
     groin + bluff,
-    "{groin_since_1980}267.509750,2.706581,262.096588,21.203412,linear,\n"
+    "{groin_since_1980}267.509750,2.706581,262.096588,21.203412,linear,{no_acceleration}\n"
       + "{bluff_since_1980}6.907727,9.536880,-12.166034,139.566034,accelerating,{far_horizon}\n",
   )
 }
@@ -624,6 +626,7 @@ test "a horizon changes no old column but the note, and only adds to that" (
   baseline: Baseline,
 ) with scenarios {
   options = "--horizon {each(2005, 2012, 2207)} --baseline {baseline.name}"
+  line_notes = [far_horizon, no_acceleration, out_of_reach]
   with_tool(() => {
     plain = results_for(samples, "")
     extended = results_for(samples, options)
@@ -631,7 +634,7 @@ test "a horizon changes no old column but the note, and only adds to that" (
     for at, row in extended {
       (before, after) = (plain[at].split(',').list(), row.split(',').list())
       expect after.size == 23 and after[..17] == before[..17]
-      kept = after[22].split_text("; ").filter(note => note != far_horizon and note != out_of_reach)
+      kept = after[22].split_text("; ").filter(note => not line_notes.has(note))
       expect kept.join("; ") == before[17]
     }
   })
@@ -654,8 +657,6 @@ test "fitting from a year on is like trimming the file, but loses and moves no t
     })
   })
 }
-
-const no_acceleration = "no acceleration allowed for: the record has too few years"
 
 test "a linear row says so when the accelerating model has no part in its line" with scenarios {
   expect_lines(

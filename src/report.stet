@@ -119,6 +119,7 @@ table Caveat    | message: Str {
 
 const poor_fit = "poor fit: the positions scatter far more than their uncertainties allow"
 const far_horizon = "far horizon: it is further ahead than the record is long"
+const no_acceleration = "no acceleration allowed for: the record has too few years"
 
 // A parabola may bend either way. This goes by the printed rates, so that a reader can check it.
 fn accelerating_caveat(rates: Rates) -> Caveat? {
@@ -158,13 +159,13 @@ fn note_on(chosen: Fit, years: Size, line_note: Str) -> Text {
   joined(caveat?.message else "", joined(line_note, if is_poor { poor_fit } else { "" }))
 }
 
-// Also returns the note on the line, which may be empty.
+// Also returns the notes on the line, which may be empty.
 fn line_cells(
   chosen: Fit,
   candidates: [Fit],
   record: [Vintage],
   horizon: Horizon?,
-) -> (LineCells, Str) {
+) -> (LineCells, Text) {
   claim if horizon is some(given) {
     shows_line(result.0.in_order(), chosen, candidates, record, given)
   }
@@ -176,7 +177,7 @@ fn line_cells(
       and horizon is some(given)
       and setback.line_for(chosen, candidates, record, given) returns drawn {
     setback.allows_for_acceleration(drawn, candidates, record, given)
-      or result.1.ends_with("no acceleration allowed for: the record has too few years")
+      or result.1.ends_with(no_acceleration)
   }
 
   wanted = horizon else return (LineCells {}, "")
@@ -192,7 +193,8 @@ fn line_cells(
     setback_from: line.set_by?.name else "last_vintage",
   }
 
-  (filled, if line.is_far { far_horizon } else { "" })
+  far_note = if line.is_far { far_horizon } else { "" }
+  (filled, joined(far_note, if line.omits_acceleration { no_acceleration } else { "" }))
 }
 
 fn Row.add_chosen(edit self, chosen: Fit, years: Size) {
@@ -390,8 +392,10 @@ spec fn line_note_for(chosen: Fit, candidates: [Fit], record: [Vintage], horizon
   opaque
   wanted = horizon else return ""
   if setback.line_for(chosen, candidates, record, wanted) fails reason { return reason.message }
-  if setback.line_for(chosen, candidates, record, wanted) returns line and line.is_far {
-    return far_horizon
+  if setback.line_for(chosen, candidates, record, wanted) returns line {
+    if line.is_far and line.omits_acceleration { return "{far_horizon}; {no_acceleration}" }
+    if line.is_far { return far_horizon }
+    if line.omits_acceleration { return no_acceleration }
   }
 
   ""

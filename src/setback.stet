@@ -20,9 +20,10 @@ data Limit { model: Model?, position: Finite }
 pub data Line {
   projected: Projection,  // by the chosen model, in the horizon year
   position: Finite,
-  distance: Length,  // from the last vintage
-  set_by: Model?,    // none for the last vintage
-  is_far: Bool,      // the horizon is further ahead than the record is long
+  distance: Length,          // from the last vintage
+  set_by: Model?,            // none for the last vintage
+  is_far: Bool,              // the horizon is further ahead than the record is long
+  omits_acceleration: Bool,  // the chosen model is linear, and the parabola doesn't contend
 }
 
 // The reasons that a fitted transect may have no line.
@@ -131,6 +132,13 @@ pub fn line_for(chosen: Fit, candidates: [Fit], record: [Vintage], horizon: Hori
       and result.is_far == (lead(record, horizon) > record[record.size - 1].year - record[0].year)
   }
 
+  claim if succeeds {
+    result.omits_acceleration
+      == (chosen.model == :linear and every fit in candidates {
+        if fit.model == :accelerating { not contends(fit, chosen) }
+      })
+  }
+
   last = record[record.size - 1]
   gap = i128(horizon.year) - i128(last.year)
   if not (0 <= gap <= max_years_ahead) { fail NoLine.out_of_reach }
@@ -177,6 +185,8 @@ pub fn line_for(chosen: Fit, candidates: [Fit], record: [Vintage], horizon: Hori
     distance: Length.of((position - last.position).abs()) else fail NoLine.too_large,
     set_by: source_of(position, limits),
     is_far: gap > i128(last.year) - i128(record[0].year),
+    omits_acceleration: chosen.model == :linear
+      and not candidates.any(fit => fit.model == :accelerating and is_contender(fit, chosen)),
   }
 }
 

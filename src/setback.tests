@@ -150,6 +150,14 @@ test "an ordinary shore always has a line, which a later horizon never brings ne
   }
 }
 
+// The parabola never fits worse than the line, and from eight years its penalty is at most 5.6
+// more.
+test "only a record of up to seven vintages has a line that omits acceleration" (seed: Int) {
+  var rng = random.new(seed)
+  record = rough_record(edit rng)
+  if line_in(record[record.size - 1].year, record).omits_acceleration { expect record.size <= 7 }
+}
+
 test "measuring from the sea mirrors the line" (seed: Int) {
   var rng = random.new(seed)
   record = rough_record(edit rng)

@@ -156,8 +156,12 @@ def expected_line(cells, horizon, baseline):
             "projected_position_se": chosen["widening"] * chosen["error"](times[-1]),
             "setback_position": position, "setback_distance": abs(position - cells["last_position"]),
             "setback_from": source}
-    is_far = horizon - last > last - first
-    return line, ["far horizon: it is further ahead than the record is long"] if is_far else []
+    notes = []
+    if horizon - last > last - first:
+        notes.append("far horizon: it is further ahead than the record is long")
+    if cells["model"] == "linear" and "accelerating" not in dict(choices):
+        notes.append("no acceleration allowed for: the record has too few years")
+    return line, notes
 
 
 def expected_note(cells, line_notes):
