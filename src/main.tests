@@ -708,3 +708,11 @@ test "a year to fit from doesn't quietly take the acceleration out of a line" wi
       + "three,3,1988,2021,none,,,,,,,,,,,,,,,,,,too few distinct years for any model\n",
   )
 }
+
+test "a capital letter doesn't cost a transect its latest survey" with scenarios {
+  input = header + example_bluff.replace("bluff,2021", "Bluff,2021")
+  with_tool(() => {
+    expect run_command("--horizon 2070 --baseline land", input: input)
+      == refusal("transect: looks like the name on line 2 but is typed differently, on line 7")
+  })
+}
