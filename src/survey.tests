@@ -103,7 +103,7 @@ test "a row of the wrong length is refused if it has anything in it" {
 // Names that a reader might wrongly change, or take for one another.
 table SampleName | text: Name {
   lower          | "a"
-  upper          | "A"
+  upper          | "B"
   number         | "7"
   padded_number  | "007"
   formula        | "=1+1"
@@ -182,7 +182,7 @@ test "a no-break space after a name doesn't quietly start another transect" {
     == "transect: looks like the name on line 2 but is typed differently, on line 3"
 }
 
-// Each way of typing a name, beside what a person sees.
+// Each way of typing a name, beside the name that a person takes it for.
 table Typed        | seen: Str | text: Name {
   plain            | "Baía 7"  | "Ba\u{ed}a 7"
   no_break_after   | "Baía 7"  | "Ba\u{ed}a 7\u{a0}"
@@ -196,7 +196,9 @@ table Typed        | seen: Str | text: Name {
   separate_accent  | "Baía 7"  | "Bai\u{301}a 7"
   no_accent        | "Baia 7"  | "Baia 7"
   no_space         | "Baía7"   | "Ba\u{ed}a7"
-  lower_case       | "baía 7"  | "ba\u{ed}a 7"
+  lower_case       | "Baía 7"  | "ba\u{ed}a 7"
+  upper_case       | "Baía 7"  | "BA\u{cd}A 7"
+  upper_and_hidden | "Baía 7"  | "BAI\u{200b}\u{301}A\u{a0}7"
   superscript      | "Baía ⁷"  | "Ba\u{ed}a \u{2077}"
 }
 
@@ -208,4 +210,32 @@ test "names are kept as typed, unless two that differ look the same" {
   } else {
     expect read_rows(text).map(row => row.transect) == [a.text, "other", b.text]
   }
+}
+
+// Both names are read as they were typed, or else the file is refused for them.
+fn are_told_apart(a: Str, b: Str) -> Bool {
+  rows = read_rows("{header}\"{a}\",1990,1,5\n\"{b}\",1991,1,5\n") catch LookAlikeName(e) {
+    expect e.first_line == 2 and e.line > 2
+    return false
+  }
+
+  expect rows.map(row => row.transect) == [a, b]
+  a != b
+}
+
+test "no letter of any alphabet splits a transect by its case" {
+  for code in 0..=0x10ffff {
+    letter = Char.of(u32(code)) else continue
+    if not unicode.is_upper(letter) and not unicode.is_lower(letter) { continue }
+    name = "Cabo {letter}{letter}"
+    for recased in [unicode.upper(name), unicode.lower(name), unicode.lower_simple(name)] {
+      expect not are_told_apart(name, recased)
+    }
+  }
+}
+
+test "Turkish has its own capitals for i, but a dot or an accent still makes another name" {
+  expect not are_told_apart("Kıyı", "KIYI") and not are_told_apart("İzmir", "izmir")
+  expect are_told_apart("Kıyı", "Kiyi") and are_told_apart("İzmir", "Izmir")
+  expect are_told_apart("Étang", "etang")
 }
