@@ -28,6 +28,7 @@ None.
 15. A `--since` year that no row is before gives the same output as leaving the option out.
 16. A `linear` row's setback line either allows for the accelerating model, or has a note that it
     doesn't.
+17. No two reported transects have names that differ only in case or in what can't be seen.
 
 ## Other rules
 - Years are whole numbers. One such as 1998.5 is refused, and not rounded.
@@ -66,9 +67,10 @@ None.
 - Spaces and tabs around a cell's text are dropped, but are refused outside its quotes. Headings may
   be in any case. Other white space, such as a no-break space, is kept in a name, but a cell with
   nothing else counts as blank.
-- A file is refused if two names differ only in invisible characters, in the kind or amount of white
-  space, or in how an accent is encoded. The message gives both lines. Letters of different
+- A file is refused if two names differ only in case, in invisible characters, in the kind or amount
+  of white space, or in how an accent is encoded. The message gives both lines. Letters of different
   alphabets that look alike still make different names.
-- Transects' names are case-sensitive, and are printed as they came, with no marks against
-  spreadsheet formulas.
+- Case goes by Unicode's full folding, so `Straße` is refused beside `STRASSE`, and beside `Strasse`.
+  Turkish capitals count too, so `Kıyı` is refused beside `KIYI`, though not beside `Kiyi`.
+- Transects' names are printed as they came, with no marks against spreadsheet formulas.
 - Transects are printed in the order of their first rows, even if `--since` leaves those rows out.

@@ -25,7 +25,7 @@ With no file, or with `-`, it reads standard input. The input is UTF-8 CSV:
 standard deviation, in the same unit. Rows and columns may be in any order. Other columns are
 ignored, and may share a heading, but a repeat of one of these four, in any case of letters, is
 refused. A transect's entries of one year are merged, with weights of 1 / uncertainty². Two names
-that differ only invisibly, such as by a no-break space, are refused.
+that differ only in case or invisibly, such as by a no-break space, are refused.
 
 It exits with 0 if all went well, 1 if a transect's fit failed (the rest are still printed), 2 for
 bad input or options (no results are printed), and 3 if the output couldn't be written. If a program

@@ -33,11 +33,18 @@ LookAlikeName is Shown {
   }
 }
 
-// Names have the same appearance if they differ only in invisible characters, in the kind or amount
-// of white space, or in whether an accent is a character of its own.
-fn appearance(name: Str) -> Text {
+// The capital of i is usually I. In Turkish it's İ, and I is the capital of ı.
+type Casing = usual | turkish
+
+// Names have the same appearance if they differ only in case, in invisible characters, in the kind
+// or amount of white space, or in whether an accent is a character of its own.
+fn appearance(name: Str, casing: Casing) -> Text {
   visible = Text.from_chars(name.char_list().filter(c => not unicode.is_default_ignorable(c)))
-  unicode.nfc(unicode.words(visible).join(" "))
+  spaced = unicode.words(visible).join(" ")
+  unicode.name_key(match casing {
+    :usual => spaced
+    :turkish => unicode.nfc(spaced).replace("İ", "i").replace("I", "ı")
+  })
 }
 
 // Turns each row of blank cells into empty lines, so that later rows keep their line numbers. A
@@ -82,11 +89,15 @@ fn number_unread_headings(text: Str) -> Text {
 }
 
 pub fn read_rows(text: Str) -> List<Row> {
-  // A transect is never split by a difference in its name that nobody can see.
+  // A transect is never split by the case of its name, or by a difference that nobody can see.
   claim if succeeds {
     every a in result {
       every b in result {
-        if appearance(a.transect) == appearance(b.transect) { a.transect == b.transect }
+        every casing: Casing {
+          if appearance(a.transect, casing) == appearance(b.transect, casing) {
+            a.transect == b.transect
+          }
+        }
       }
     }
   }
@@ -100,20 +111,24 @@ pub fn read_rows(text: Str) -> List<Row> {
     if not reader.names.has(name) { fail MissingColumn { name } }
   }
 
-  var spellings = Map<Text, Spelling>()
+  var names = Set<Text>(), spellings = Map<(Casing, Text), Spelling>()
   while reader.next() {
-    invariant every row in rows {
-      spellings.get(appearance(row.transect))?.name == row.transect
+    invariant every row in rows { names.has(row.transect) }
+    invariant every name in names {
+      every casing: Casing {
+        spellings.get((casing, appearance(name, casing)))?.name == name
+      }
     }
 
     row = reader.decode<Row>(csv.RecordOptions { trim_cells: true })
-    first = spellings.get_or_insert(appearance(row.transect), Spelling {
-      name: row.transect,
-      line: reader.line,
-    })
-
-    if first.name != row.transect {
-      fail LookAlikeName { line: reader.line, first_line: first.line }
+    if names.add(row.transect) {
+      spelling = Spelling { name: row.transect, line: reader.line }
+      for casing in Casing.all {
+        first = spellings.get_or_insert((casing, appearance(spelling.name, casing)), spelling)
+        if first.name != spelling.name {
+          fail LookAlikeName { line: spelling.line, first_line: first.line }
+        }
+      }
     }
 
     rows.push(row)
