@@ -716,3 +716,12 @@ test "a capital letter doesn't cost a transect its latest survey" with scenarios
       == refusal("transect: looks like the name on line 2 but is typed differently, on line 7")
   })
 }
+
+test "a control character doesn't cost a transect its latest survey" with scenarios {
+  control = each("\u{7f}", "\u{0}", "\u{1}", "\u{1b}", "\u{1f}", "\u{81}")
+  input = header + example_bluff.replace("bluff,2021", "bluff{control},2021")
+  with_tool(() => {
+    expect run_command("", input: input)
+      == refusal("transect: looks like the name on line 2 but is typed differently, on line 7")
+  })
+}
