@@ -239,3 +239,30 @@ test "Turkish has its own capitals for i, but a dot or an accent still makes ano
   expect are_told_apart("Kıyı", "Kiyi") and are_told_apart("İzmir", "Izmir")
   expect are_told_apart("Étang", "etang")
 }
+
+fn chars_with(property: Str) -> List<Char> {
+  ranges = unicode.property_ranges(property) else panic("it's one of Unicode's properties")
+  var chars = List<Char>()
+  for range in ranges.chunks(2) {
+    for code in range[0]..=range[1] {
+      chars.push(Char.of(u32(code)) else panic("it's no surrogate"))
+    }
+  }
+
+  chars
+}
+
+test "no character that can't be seen splits a transect, wherever it is in the name" {
+  for unseen in chars_with(each("Control", "White_Space", "Default_Ignorable_Code_Point")) {
+    for name in ["{unseen}pier 7", "pier {unseen} 7", "pier 7{unseen}", "PIER 7 {unseen}"] {
+      // A space or a tab at either end isn't read as part of the name.
+      if unseen is not ' ' | '\t' { expect not are_told_apart("pier 7", name) }
+    }
+
+    // Within a word only white space shows, and either way the name is fine if it's the only one.
+    inside = "pi{unseen}er"
+    expect are_told_apart("pier", inside) == unseen.is_space()
+    expect read_rows(header + "\"{inside}\",1990,1,5\n".repeat(2)).map(row => row.transect)
+      == [inside, inside]
+  }
+}
