@@ -70,6 +70,8 @@ None.
 - A file is refused if two names differ only in case, in invisible characters, in the kind or amount
   of white space, or in how an accent is encoded. The message gives both lines. Letters of different
   alphabets that look alike still make different names.
+- A character is invisible if Unicode calls it default ignorable, or if it's a control character
+  that isn't white space. A symbol that's drawn blank, such as the empty Braille cell, is neither.
 - Case goes by Unicode's full folding, so `Straße` is refused beside `STRASSE`, and beside `Strasse`.
   Turkish capitals count too, so `Kıyı` is refused beside `KIYI`, though not beside `Kiyi`.
 - Transects' names are printed as they came, with no marks against spreadsheet formulas.

@@ -25,7 +25,8 @@ With no file, or with `-`, it reads standard input. The input is UTF-8 CSV:
 standard deviation, in the same unit. Rows and columns may be in any order. Other columns are
 ignored, and may share a heading, but a repeat of one of these four, in any case of letters, is
 refused. A transect's entries of one year are merged, with weights of 1 / uncertainty². Two names
-that differ only in case or invisibly, such as by a no-break space, are refused.
+that differ only in case or invisibly, such as by a no-break space or a control character, are
+refused.
 
 It exits with 0 if all went well, 1 if a transect's fit failed (the rest are still printed), 2 for
 bad input or options (no results are printed), and 3 if the output couldn't be written. If a program
@@ -157,8 +158,8 @@ were read, and are about runs that finish.
 Transects and years:
 - The output is the headings, and then one row for each transect, in the order of their first rows.
   None is lost, repeated, renamed or made up.
-- No two transects have names that the program takes to look the same. Its idea of how a name looks
-  is only tested, and misses control characters such as NUL, so one of those can split a transect.
+- No two transects have names that the program takes to look the same. That this covers every
+  difference of case, and every invisible character, is only tested.
 - A transect's result comes from its own rows alone, and is the same whatever order they're in.
 - With `--since`, it comes from exactly its rows of that year and later, and the position and the
   uncertainty of an older row change nothing. A year that no row is before gives the same results as

@@ -33,13 +33,17 @@ LookAlikeName is Shown {
   }
 }
 
+fn is_invisible(c: Char) -> Bool {
+  unicode.is_default_ignorable(c) or (unicode.category(c) == :control and not c.is_space())
+}
+
 // The capital of i is usually I. In Turkish it's İ, and I is the capital of ı.
 type Casing = usual | turkish
 
 // Names have the same appearance if they differ only in case, in invisible characters, in the kind
 // or amount of white space, or in whether an accent is a character of its own.
 fn appearance(name: Str, casing: Casing) -> Text {
-  visible = Text.from_chars(name.char_list().filter(c => not unicode.is_default_ignorable(c)))
+  visible = Text.from_chars(name.char_list().filter(c => not is_invisible(c)))
   spaced = unicode.words(visible).join(" ")
   unicode.name_key(match casing {
     :usual => spaced
