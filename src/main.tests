@@ -725,3 +725,26 @@ test "a control character doesn't cost a transect its latest survey" with scenar
       == refusal("transect: looks like the name on line 2 but is typed differently, on line 7")
   })
 }
+
+test "a two-digit year isn't fitted as an ancient one, or left out as one" with scenarios {
+  input = header + example_bluff.replace("2021", "21")
+  with_tool(() => {
+    expect run_command(each("", "--since 1950"), input: input)
+      == refusal("year: has to be from 1000 to 9999, on line 7")
+  })
+}
+
+test "a row's year may be 1000 or 9999, but not 10000" with scenarios {
+  expect_rows(
+    "North Spit,1990,100,1\nNorth Spit,2000,95,1\nNorth Spit,2010,90,1\nNorth Spit,2020,85,1\n"
+      + "NorthSpit,1000,5,1\nNorthSpit,9999,4,1\n",
+    "North Spit,4,1990,2020,linear,-0.500000,0.044721,-0.500000,0.044721,0.000000,,0.000000,"
+      + "-0.500000,0.044721,16.000000,,,\n"
+      + "NorthSpit,2,1000,9999,none,,,,,,,,,,,,,too few distinct years for any model\n",
+  )
+
+  with_tool(() => {
+    expect run_command("", input: header + "a,1000,100,1\na,9999,95,1\na,10000,90,1\n")
+      == refusal("year: has to be from 1000 to 9999, on line 4")
+  })
+}
