@@ -50,6 +50,16 @@ test "a bad cell is refused, with its line and column" {
     and e.column == column
 }
 
+test "a year is read if it has four digits, and any other is a bad cell" (drawn: Int) {
+  year = each(drawn, drawn % 12_000, -2021, 0, 999, 1000, 9999, 10_000)
+  text = "{header}a,1980,1,1\na,{year},1,1\n"
+  if year > 0 and "{year}".size == 4 {
+    expect read_rows(text)[1].year == year
+  } else {
+    expect read_rows(text) fails csv.RecordError(e) and e.line == 3 and e.column == "year"
+  }
+}
+
 test "a decimal comma doesn't shift the cells" {
   expect read_rows(header + "a,1990,1,5,2\n") fails csv.ParseError {
     line: 2,
