@@ -31,7 +31,8 @@ None.
 17. No two reported transects have names that differ only in case or in what can't be seen.
 
 ## Other rules
-- Years are whole numbers. One such as 1998.5 is refused, and not rounded.
+- Years are whole numbers. One such as 1998.5 is refused, and not rounded. Only a row's year has
+  to be from 1000 to 9999, and the options' years don't.
 - A row that repeats another exactly is a second measurement.
 - Fitting and choosing take the uncertainties as given, as known standard deviations of independent
   errors. So the AIC uses chi-square, and counts no parameter for the variance.
@@ -47,8 +48,8 @@ None.
 - If a model that qualifies can't be fitted, the transect gets no model at all, since that one might
   have been the best.
 - A fit fails, with a note, if the arithmetic overflows or Gauss-Newton doesn't converge. It also
-  fails if a position is over 1e12 times the smallest uncertainty away from the first position, or
-  the years span over a million, since too few digits would be left.
+  fails if a position is over 1e12 times the smallest uncertainty away from the first position,
+  since too few digits would be left.
 - A saturating fit gets a warning in `note` if its latest rate has no standard error, or one that's
   at least as large as the rate once it's widened.
 - A standard error that widening takes past the largest number, about 1.8e308, is left empty. The

@@ -21,12 +21,15 @@ With no file, or with `-`, it reads standard input. The input is UTF-8 CSV:
     bluff,1938,212.4,7.5
     bluff,1955,207.9,5
 
-`year` is a whole number, `position` is the distance from the baseline, and `uncertainty` is one
-standard deviation, in the same unit. Rows and columns may be in any order. Other columns are
-ignored, and may share a heading, but a repeat of one of these four, in any case of letters, is
-refused. A transect's entries of one year are merged, with weights of 1 / uncertainty². Two names
-that differ only in case or invisibly, such as by a no-break space or a control character, are
-refused.
+`year` is a whole number from 1000 to 9999, `position` is the distance from the baseline, and
+`uncertainty` is one standard deviation, in the same unit. Rows and columns may be in any order.
+Other columns are ignored, and may share a heading, but a repeat of one of these four, in any case
+of letters, is refused. A transect's entries of one year are merged, with weights of
+1 / uncertainty². Two names that differ only in case or invisibly, such as by a no-break space or a
+control character, are refused.
+
+A year such as 21 refuses the file, and its century isn't guessed. A slip within the range, such as
+1021 for 2021, isn't caught, so look over `first_year` and `last_year` in the output.
 
 It exits with 0 if all went well, 1 if a transect's fit failed (the rest are still printed), 2 for
 bad input or options (no results are printed), and 3 if the output couldn't be written. If a program
@@ -224,5 +227,6 @@ Exit codes, once the options are accepted:
 
 ### Checked on every run
 
-Each number that's read or reported is finite, each uncertainty is above zero, no projection's
-standard error is negative, and no transect's name is blank.
+Each number that's read or reported is finite, each row's year is from 1000 to 9999, each
+uncertainty is above zero, no projection's standard error is negative, and no transect's name is
+blank.

@@ -5,8 +5,9 @@ import ./fits { Finite }
 import ./vintages { Uncertainty, Vintage }
 
 type Name = Text where not it.is_blank(), "can't be blank"
+type Year = Int where 1000 <= it <= 9999, "has to be from 1000 to 9999"
 
-pub data Row { transect: Name, year: Int, position: Finite, uncertainty: Uncertainty }
+pub data Row { transect: Name, year: Year, position: Finite, uncertainty: Uncertainty }
 
 Row is csv.Csv
 

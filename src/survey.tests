@@ -123,7 +123,7 @@ table SampleName | text: Name {
   punctuated     | "Pier, \"north\"\nend"
 }
 
-data Sample { name: SampleName, year: Int, position: Finite, uncertainty: Uncertainty }
+data Sample { name: SampleName, year: Year, position: Finite, uncertainty: Uncertainty }
 
 // The proofs start from the rows that were read, so this is what ties those to the file.
 test "every row is read as it was written, even if it's an exact repeat" (samples: List<Sample>) {

@@ -1,5 +1,5 @@
 #!/bin/sh
-# A whole coast of 20,000 transects, and then one transect with 20,000 vintages.
+# A whole coast of 20,000 transects, and then one transect with three rows in every year allowed.
 set -e
 
 awk 'BEGIN {
@@ -25,8 +25,9 @@ awk -F, 'NR == 1 || $2 >= 1960' coast.csv | "$PROGRAM" | cmp - since.out
 
 awk 'BEGIN {
   print "transect,year,position,uncertainty"
-  for (year = 0; year < 20000; year++) printf "long,%d,%.4f,1\n", year, 500 * exp(-year / 4000)
+  for (year = 1000; year <= 9999; year++)
+    for (row = 0; row < 3; row++) printf "long,%d,%.4f,1\n", year, 500 * exp((1000 - year) / 1800)
 }' > long.csv
 "$PROGRAM" < long.csv > long.out
-grep -q '^long,20000,0,19999,saturating,' long.out
-"$PROGRAM" --horizon 20199 --baseline land long.csv | grep -q ',saturating,$'
+grep -q '^long,9000,1000,9999,saturating,' long.out
+"$PROGRAM" --horizon 10199 --baseline land long.csv | grep -q ',saturating,$'
