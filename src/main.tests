@@ -748,3 +748,14 @@ test "a row's year may be 1000 or 9999, but not 10000" with scenarios {
       == refusal("year: has to be from 1000 to 9999, on line 4")
   })
 }
+
+test "a nearly exact survey doesn't turn a jump into a curve" with scenarios {
+  expect_lines(
+    "--horizon 2070 --baseline land",
+    "a,1933,999.8,2\na,1939,938.6,{each("1e-9", "1e-10")}\na,1955,929.9,7\na,2006,936.5,5\n"
+      + "a,2008,953.8,5\n",
+    "a,5,1933,2008,saturating,-0.816000,0.062433,0.000000,,0.000000,,10.962694,"
+      + "-0.151778,0.902313,948.471485,206.549633,40.962694,"
+      + "938.600000,0.000000,938.600000,15.200000,saturating,{already_level}; {poor_fit}\n",
+  )
+}
