@@ -150,3 +150,65 @@ test "the best curve is found whichever points are vague, and however vague they
 
   expect_best_curve(points)
 }
+
+// Puts rough points at new positions, of up to 100, and gives `count` of them a tiny uncertainty.
+// That's as low as 1e-10, which is the least that a fit allows, and is often near it.
+fn nearly_exact(edit rng: random.Rng, count: Int, position_at: fn(F64) -> F64) -> List<Point> {
+  var points =
+    rough_points(edit rng).map(point => Point { ..point, position: position_at(point.progress) })
+  for _ in 0..count {
+    points[rng.below(points.size)].uncertainty = 1e-10 * 1e8.pow(rng.float().powi(3))
+  }
+
+  points
+}
+
+// The scatter of the later points about their weighted mean. It's measured from the surest of them,
+// so that no digits are lost.
+fn plain_jump_chi_square(points: [Point]) -> F64 {
+  later = points[1..]
+  surest = later.min_by(point => point.uncertainty) else panic("there are later points")
+  rows = later.map(point => (point.uncertainty.powi(-2), point.position - surest.position))
+  mean = rows.sum(((w, y)) => w * y) / rows.sum(((w, _)) => w)
+  rows.sum(((w, y)) => w * (y - mean).powi(2))
+}
+
+// The shore jumps, and may then creep back, or be measured with noise.
+test "a curve is only the fit if it beats the jump, however exact any surveys are" (seed: Int) {
+  var rng = random.new(seed)
+  change = each(-1.0, 1.0) * (50.0 + 40.0 * rng.float())
+  (creep, noise) = (each(0.0, 1e-12, 1e-6, 0.1), each(0.0, 1.0))
+  var points =
+    nearly_exact(edit rng, each(1, 2, 3, 20), progress => { change * (1.0 - creep * progress) })
+
+  for edit point in points { point.position += noise * point.uncertainty * rng.normal() }
+  points[0].position = 0.0
+
+  found = solve_saturating(points)
+  jump = plain_jump_chi_square(points)
+  rounding = 1e-10 * (1.0 + jump)
+  is_jump = found.free == :end_and_change and found.parameters.bend > 0.0
+  if creep == 0.0 and noise == 0.0 { expect is_jump }
+  if found.free == :all_three { expect found.chi_square < jump - rounding / 2.0 }
+  expect found.chi_square <= jump + 2.0 * rounding
+}
+
+// Three exact points would be off any one line by the rounding in their own positions.
+test "the straight line is the fit of a straight shore, with one or two exact surveys" (seed: Int) {
+  var rng = random.new(seed)
+  change = 200.0 * rng.float() - 100.0
+  found = solve_saturating(nearly_exact(edit rng, each(1, 2), progress => change * progress))
+  expect found.free == :end_and_change and found.parameters.bend == 0.0
+}
+
+test "a curve has to beat the jump by 1e-10, and by no more if a survey is nearly exact" {
+  // The second point is this far short of the level, and the jump's chi-square is about its square.
+  (shortfall, is_curved) = each((3e-6, false), (3e-5, true))
+  level = 50.0 + 0.7 * F64(each(0..50))
+  var points =
+    List.filled_by(5, at => Point { progress: F64(at) / 4.0, position: level, uncertainty: 1.0 })
+  points[0].position = 0.0
+  points[1].position -= shortfall
+  points[each(0, 3, 4)].uncertainty = each(1.0, 1e-10)
+  expect (solve_saturating(points).free == :all_three) == is_curved
+}
