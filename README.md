@@ -215,6 +215,8 @@ Exit codes, once the options are accepted:
   data, and with an independent 80-digit version in test/reference.py.
 - That the search finds the best saturating curve, and that a curve only wins by fitting better than
   the linear model.
+- That a saturating curve which fits no better than the jump is reported as the jump, even if some
+  surveys are nearly exact.
 - That fits of ordinary data don't fail, and that those past the limits in NOTES.md do.
 - That an ordinary shore's numbers are never too large for a line, that the chosen model is always a
   contender, and that the test of "at most 6 above" agrees with the printed AICc values.

@@ -199,4 +199,13 @@ test "however far off one year is, a fit is right or it's a breakdown" (seed: In
   }
 
   expect found.chi_square < 1e-3
+
+  // Chi-square may leave out errors in the parameters, so this looks at the curve itself.
+  (first, last) = (min(far.year, 0), max(far.year, 5))
+  misses = near.map(vintage => {
+    progress = F64(vintage.year - first) / F64(last - first)
+    model.position(found.solution.parameters, progress) - vintage.position
+  })
+
+  expect misses.sum(miss => miss * miss) < 1e-3
 }

@@ -55,14 +55,36 @@ fn take_step(model: Model, points: [Point], from: Parameters<F64>, free: Free) -
   Solution { parameters, free, chi_square }
 }
 
+// Up to this many times a point's uncertainty, the rounding in a position is too small to show in
+// chi-square.
+const max_plain_range = 1e6
+
+// Rounding in the parameters can give a nearly exact point a residual that's big enough to decide
+// between two fits. Chi-square is then taken as what a further step would leave, though that step
+// is too small for the parameters to hold.
+fn without_rounding(model: Model, points: [Point], solution: Solution) -> Solution {
+  Solution { parameters, free, .. } = solution
+  is_nearly_exact = points.any(point => {
+    parameters.end.abs() + point.position.abs() > max_plain_range * point.uncertainty
+  })
+
+  if not is_nearly_exact { return solution }
+  Solution { parameters, free, chi_square: linearize(model, points, parameters, free).leftover }
+}
+
+// Takes a model that's linear in its free parameters.
+fn solve(model: Model, points: [Point], from: Parameters<F64>, free: Free) -> Solution {
+  without_rounding(model, points, take_step(model, points, from, free))
+}
+
 fn flat_guess(bend: F64) -> Parameters<F64> { Parameters { end: 0.0, change: 0.0, bend } }
 
 pub fn solve_linear(points: [Point]) -> Solution {
-  take_step(:linear, points, flat_guess(0.0), :end_and_change)
+  solve(:linear, points, flat_guess(0.0), :end_and_change)
 }
 
 pub fn solve_accelerating(points: [Point]) -> Solution {
-  take_step(:accelerating, points, flat_guess(0.0), :all_three)
+  solve(:accelerating, points, flat_guess(0.0), :all_three)
 }
 
 // The saturating model can have several local minima, so its bend is scanned before it's refined.
@@ -81,7 +103,7 @@ const real_change = 1e-10
 
 // The best end and change for this bend.
 fn hold_bend(points: [Point], from: Parameters<F64>) -> Solution {
-  take_step(:saturating, points, from, :end_and_change)
+  solve(:saturating, points, from, :end_and_change)
 }
 
 // From a straight line up to a shoreline that's already level at the second point. The vaguer the
@@ -161,7 +183,10 @@ fn is_really_better(a: Solution, b: Solution) -> Bool {
 pub fn solve_saturating(points: [Point]) -> Solution {
   require points.size >= 2
 
-  trials = trial_bends(points).map(bend => hold_bend(points, flat_guess(bend)))
+  // This is `hold_bend` in two passes. In one, it isn't vectorized, and a run takes 70% longer.
+  trials = trial_bends(points)
+    .map(bend => take_step(:saturating, points, flat_guess(bend), :end_and_change))
+    .map(trial => without_rounding(:saturating, points, trial))
   line = trials[0]
   jump = trials[trials.size - 1]
   var best = if is_really_better(jump, line) { jump } else { line }

@@ -197,8 +197,8 @@ test "a curve is only the fit if it beats the jump, however exact any surveys ar
 test "the straight line is the fit of a straight shore, with one or two exact surveys" (seed: Int) {
   var rng = random.new(seed)
   change = 200.0 * rng.float() - 100.0
-  found = solve_saturating(nearly_exact(edit rng, each(1, 2), progress => change * progress))
-  expect found.free == :end_and_change and found.parameters.bend == 0.0
+  points = nearly_exact(edit rng, each(1, 2), progress => change * progress)
+  expect solve_saturating(points) == solve_linear(points)
 }
 
 test "a curve has to beat the jump by 1e-10, and by no more if a survey is nearly exact" {

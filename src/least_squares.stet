@@ -9,10 +9,15 @@ pub type Unknowns = Int where 1 <= it <= 3
 pub type Row = [F64; 3]
 
 // The equations so far, rotated into the upper triangular form `triangle · x = targets`.
-pub type System { unknowns: Unknowns, triangle: [Row; 3], targets: Row }
+pub type System {
+  unknowns: Unknowns,
+  triangle: [Row; 3],
+  targets: Row,
+  pub readonly leftover: F64,  // the sum of squared residuals at the solution
+}
 
 pub fn System.new(unknowns: Unknowns) -> System {
-  System { unknowns, triangle: [[0.0; 3]; 3], targets: [0.0; 3] }
+  System { unknowns, triangle: [[0.0; 3]; 3], targets: [0.0; 3], leftover: 0.0 }
 }
 
 fn rotate(edit a: F64, edit b: F64, cosine: F64, sine: F64) {
@@ -33,6 +38,8 @@ pub fn System.add(edit self, coefficients: Row, value: F64) {
     for j in i + 1..@unknowns { rotate(edit @triangle[i][j], edit row[j], cosine, sine) }
     rotate(edit @targets[i], edit target, cosine, sine)
   }
+
+  @leftover += target * target
 }
 
 // Returns none if the equations leave an unknown out, or the arithmetic overflowed.

@@ -24,6 +24,7 @@ test "the mean, the line and the parabola of three points" {
 
 test "the line explains all of the squares but its residuals'" {
   expect system_of(2, points).improvement().is_near(91.0 - 8.0 / 3.0, 1e-12)
+  expect system_of(2, points).leftover.is_near(8.0 / 3.0, 1e-12)
 }
 
 test "a line is surest at the middle of its points" {
