@@ -212,3 +212,19 @@ test "a curve has to beat the jump by 1e-10, and by no more if a survey is nearl
   points[each(0, 3, 4)].uncertainty = each(1.0, 1e-10)
   expect (solve_saturating(points).free == :all_three) == is_curved
 }
+
+// Chi-square dips to its lowest at a bend of about 16, rises, and then falls toward the jump's.
+const narrow_dip = [
+  (0.0, 38.2591861147842, 6.079712830550118),
+  (0.5710035151975459, 0.22588350060235848, 0.15536892160229165),
+  (0.7612273951670916, 0.9137137471551726, 0.4953266676437271),
+  (0.7904529025759812, 9.605450817731088, 6.558434511222081),
+  (0.8434294645351387, 0.1526012867090347, 0.17929041957989292),
+  (1.0, -1.3809726038564514, 1.6238003728996537),
+]
+
+fn dip_points() -> List<Point> {
+  narrow_dip.map(((progress, position, uncertainty)) => Point { progress, position, uncertainty })
+}
+
+test "the best curve is found in a dip between two trial bends" { expect_best_curve(dip_points()) }
