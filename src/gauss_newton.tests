@@ -228,3 +228,12 @@ fn dip_points() -> List<Point> {
 }
 
 test "the best curve is found in a dip between two trial bends" { expect_best_curve(dip_points()) }
+
+// A last point with no weight stretches the record, which slides the dip past the trial bends.
+test "a narrow dip is found wherever it falls among the trial bends" {
+  share = 0.5 + F64(each(0..256)) / 512.0
+  expect_best_curve(
+    dip_points().map(point => Point { ..point, progress: share * point.progress })
+      + [Point { progress: 1.0, position: 0.0, uncertainty: 1e30 }]
+  )
+}
