@@ -178,6 +178,19 @@ fn is_really_better(a: Solution, b: Solution) -> Bool {
   a.chi_square < b.chi_square - real_change * (1.0 + b.chi_square)
 }
 
+// Takes the chi-squares of three trials in a row, and the lowest of all the trials'.
+fn may_have_dip(before: F64, middle: F64, after: F64, lowest: F64) -> Bool {
+  if middle <= min(before, after) { return true }
+
+  // A narrower dip shows as a steep fall that then slows. On the way down to a single minimum, each
+  // trial would gain a larger share of what's left than the one before it did.
+  left = middle - lowest
+
+  // A parabola has to fall this steeply to be down to the lowest by the next trial.
+  is_steep = max(before, after) - middle > 3.0 * left + real_change * (1.0 + lowest)
+  is_steep and left * left < (before - lowest) * (after - lowest)
+}
+
 // Takes the points in order of progress. The best curve may be one of the model's two limits: a
 // straight line, or a jump between the first two points. Its bend is then held, and isn't free.
 pub fn solve_saturating(points: [Point]) -> Solution {
@@ -190,10 +203,11 @@ pub fn solve_saturating(points: [Point]) -> Solution {
   line = trials[0]
   jump = trials[trials.size - 1]
   var best = if is_really_better(jump, line) { jump } else { line }
+  lowest = trials.map(trial => trial.chi_square).min() else panic("there are trials")
   for at, trial in trials {
     before = trials[max(at - 1, 0)]
     after = trials[min(at + 1, trials.size - 1)]
-    if trial.chi_square > min(before.chi_square, after.chi_square) { continue }
+    if not may_have_dip(before.chi_square, trial.chi_square, after.chi_square, lowest) { continue }
     bracket = Bracket { low: before.parameters.bend, high: after.parameters.bend }
     refined = refine(points, trial, bracket)
     if is_really_better(refined, best) { best = refined }
