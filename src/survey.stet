@@ -172,7 +172,12 @@ pub fn by_transect(rows: [Row], since: Int?) -> Map<Text, List<Vintage>> {
   claim result.keys() == names_in(rows)
 
   var transects = Map<Text, List<Vintage>>()
-  for row in rows {
+  for at, row in rows {
+    // Each transect has its kept rows so far. Without this, the proof takes a long search.
+    invariant every name: Text {
+      identical(transects.get(name) else [], kept_entries(rows[..at], name, since))
+    }
+
     edit entries = transects.get_or_insert(row.transect, [])
     if since is some(year) and row.year < year { continue }
     entries.push(row.entry())
