@@ -213,6 +213,22 @@ test "a curve has to beat the jump by 1e-10, and by no more if a survey is nearl
   expect (solve_saturating(points).free == :all_three) == is_curved
 }
 
+// At some sizes, the jump ties with both the line and the curve, though the curve beats the line.
+test "a curve has to beat the jump too, however little the shore moves" {
+  size = 1e-5 * 1.01.powi(each(0..300))
+  shape = [0.0, 0.8, 1.0, 1.0, 1.0]
+  points = List.filled_by(5, at => Point {
+    progress: F64(at) / 4.0,
+    position: size * shape[at],
+    uncertainty: 1.0,
+  })
+
+  found = solve_saturating(points)
+  if found.free == :all_three {
+    expect found.chi_square < plain_jump_chi_square(points) - 1e-10
+  }
+}
+
 // Chi-square dips to its lowest at a bend of about 16, rises, and then falls toward the jump's.
 const narrow_dip = [
   (0.0, 38.2591861147842, 6.079712830550118),
