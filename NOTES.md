@@ -29,7 +29,8 @@ None.
 16. A `linear` row's setback line either allows for the accelerating model, or has a note that it
     doesn't.
 17. No two reported transects have names that differ only in case or in what can't be seen.
-18. A saturating curve that fits no better than the jump, to within rounding, is reported as the jump.
+18. A saturating curve that fits no better than the jump, to within rounding, is reported as the
+    jump.
 
 ## Other rules
 - Years are whole numbers. One such as 1998.5 is refused, and not rounded. Only a row's year has
@@ -40,8 +41,9 @@ None.
 - A tie between the two curves goes to the accelerating one.
 - Numbers are printed with six decimal places, so one that isn't zero may print as zero.
 - A saturating curve has to beat the straight line and the jump by more than rounding, which is
-  1e-10 of 1 + chi-square. Otherwise that limit is its fit. It's the same with nearly exact surveys,
-  but if three or more are in line, the rounding in their positions may pass for a slight bend.
+  1e-10 of 1 + chi-square. Otherwise its fit is the better limit, or the line if those two tie. It's
+  the same with nearly exact surveys, but if three or more are on one slope, the rounding in their
+  positions may pass for a slight bend.
 - A saturating model whose best fit is the straight line still gets an AICc, with three parameters.
 - AICc values are rounded to the six places that are printed before they're compared, so that
   rounding errors don't decide a tie. That stops working once chi-square is over about 1e9, and

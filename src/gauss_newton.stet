@@ -183,10 +183,9 @@ fn may_have_dip(before: F64, middle: F64, after: F64, lowest: F64) -> Bool {
   if middle <= min(before, after) { return true }
 
   // A narrower dip shows as a steep fall that then slows. On the way down to a single minimum, each
-  // trial would gain a larger share of what's left than the one before it did.
+  // trial would gain a larger share of what's left than the one before it did. To be down to the
+  // lowest by the next trial, a parabola has to have just fallen by three times what's left.
   left = middle - lowest
-
-  // A parabola has to fall this steeply to be down to the lowest by the next trial.
   is_steep = max(before, after) - middle > 3.0 * left + real_change * (1.0 + lowest)
   is_steep and left * left < (before - lowest) * (after - lowest)
 }
@@ -210,7 +209,7 @@ pub fn solve_saturating(points: [Point]) -> Solution {
     if not may_have_dip(before.chi_square, trial.chi_square, after.chi_square, lowest) { continue }
     bracket = Bracket { low: before.parameters.bend, high: after.parameters.bend }
     refined = refine(points, trial, bracket)
-    if is_really_better(refined, best) { best = refined }
+    if is_really_better(refined, best) and is_really_better(refined, jump) { best = refined }
   }
 
   best
