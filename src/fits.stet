@@ -1,8 +1,8 @@
 // Fits one model to a transect's vintages, and gives the result in years.
 import extra/dual { Dual }
-import ./gauss_newton { Breakdown, Point, Solution }
+import ./gauss_newton { Breakdown, Free, Point, Solution }
 import ./least_squares { System }
-import ./models { Model }
+import ./models { Model, Shape }
 import ./vintages { Vintage }
 
 pub type Finite = F64 where it.is_finite()
@@ -16,7 +16,14 @@ pub data Rates {
   acceleration: Estimate,  // at the last vintage, per year²
 }
 
-pub data Fit { model: Model, solution: Solution, rates: Rates, chi_square: Finite, aicc: Finite }
+pub data Fit {
+  model: Model,
+  shape: Shape,
+  solution: Solution,
+  rates: Rates,
+  chi_square: Finite,
+  aicc: Finite,
+} where (rates.latest.standard_error is none) == (shape == :jump)
 
 // The decimal places that an AICc is rounded to, so that rounding errors can't decide a tie.
 pub const aicc_places = 6
@@ -75,22 +82,23 @@ fn check_range(points: [Point], span: F64) {
   if reach / finest > max_dynamic_range or span > max_span { fail Breakdown.out_of_range }
 }
 
+// The parameters that were fitted. A bend that was held adds nothing to the standard errors.
+table free_in(shape: Shape) -> Free {
+  :line or :jump => :end_and_change
+  :curve         => :all_three
+}
+
 // The standard errors come from the Jacobian at the solution, by the delta method.
-fn rates_of(model: Model, points: [Point], solution: Solution, span: F64) -> Rates {
-  system = gauss_newton.linearize(model, points, solution.parameters, solution.free)
+fn rates_of(model: Model, shape: Shape, solution: Solution, points: [Point], span: F64) -> Rates {
+  system = gauss_newton.linearize(model, points, solution.parameters, free_in(shape))
   variables = gauss_newton.as_variables(solution.parameters)
-  is_bend_measured = solution.free == :all_three
   Rates {
     mean: estimate(system, variables.change / span, true),
-    latest: estimate(
-      system,
-      model.final_slope(variables) / span,
-      model == :linear or is_bend_measured,
-    ),
+    latest: estimate(system, model.final_slope(variables) / span, shape != :jump),
     acceleration: estimate(
       system,
       model.final_curvature(variables) / (span * span),
-      is_bend_measured,
+      shape == :curve,
     ),
   }
 }
@@ -112,16 +120,17 @@ pub fn fit(model: Model, record: [Vintage]) -> Fit {
   span = years_between(record[0], record[record.size - 1])
   points = points_of(record, span)
   check_range(points, span)
-  solution = match model {
-    :linear => gauss_newton.solve_linear(points)
-    :accelerating => gauss_newton.solve_accelerating(points)
+  (shape, solution) = match model {
+    :linear => (Shape.line, gauss_newton.solve_linear(points))
+    :accelerating => (Shape.curve, gauss_newton.solve_accelerating(points))
     :saturating => gauss_newton.solve_saturating(points)
   }
 
   Fit {
     model,
+    shape,
     solution,
-    rates: rates_of(model, points, solution, span),
+    rates: rates_of(model, shape, solution, points, span),
     chi_square: finite(solution.chi_square),
     aicc: finite(aicc(model, solution.chi_square, record.size)),
   }
@@ -137,11 +146,11 @@ pub fn curve_of(fitted: Fit, record: [Vintage]) -> Curve {
   span = years_between(record[0], record[record.size - 1])
   points = points_of(record, span)
   var solution = fitted.solution
-  if model == :saturating and solution.free == :all_three {
+  if model == :saturating and fitted.shape == :curve {
     solution = gauss_newton.polish(points, solution)
   }
 
-  system = gauss_newton.linearize(model, points, solution.parameters, solution.free)
+  system = gauss_newton.linearize(model, points, solution.parameters, free_in(fitted.shape))
   Curve { model, solution, system, origin: record[0].position, span }
 }
 

@@ -54,6 +54,17 @@ test "a jump has a mean rate, but its latest rate of zero claims no standard err
   expect rates.acceleration.standard_error is none
 }
 
+test "a fit says whether it's a line, a jump or a curve" {
+  (positions, saturating_shape) = each(
+    ([100.0, 99.0, 96.0, 91.0, 84.0], Shape.line),
+    ([50.0, 19.0, 20.0, 21.0, 20.0], Shape.jump),
+    ([160.0, 80.0, 40.0, 20.0, 10.0], Shape.curve),
+  )
+
+  shapes = Model.all.map(model => fit(model, decades(positions)).shape)
+  expect shapes == [:line, :curve, saturating_shape]
+}
+
 fn position_after(model: Model, record: [Vintage], years_ahead: Size) -> Estimate {
   curve_of(fit(model, record), record).position(years_ahead) else panic("it shouldn't overflow")
 }

@@ -1,7 +1,7 @@
 // Finds the parameters that minimize a model's chi-square.
 import extra/dual { Dual }
 import ./least_squares { System }
-import ./models { Model, Parameters }
+import ./models { Model, Parameters, Shape }
 
 // A vintage, as the models see it.
 pub data Point { progress: F64, position: F64, uncertainty: F64 }
@@ -12,7 +12,7 @@ pub table Free   | count: least_squares.Unknowns {
   all_three      | 3
 }
 
-pub data Solution { parameters: Parameters<F64>, free: Free, chi_square: F64 }
+pub data Solution { parameters: Parameters<F64>, chi_square: F64 }
 
 // The reasons that a model which qualifies may have no fit.
 pub table Breakdown | message: Str {
@@ -52,7 +52,7 @@ fn take_step(model: Model, points: [Point], from: Parameters<F64>, free: Free) -
   })
 
   if not chi_square.is_finite() { fail Breakdown.out_of_range }
-  Solution { parameters, free, chi_square }
+  Solution { parameters, chi_square }
 }
 
 // Up to this many times a point's uncertainty, the rounding in a position is too small to show in
@@ -62,19 +62,19 @@ const max_plain_range = 1e6
 // Rounding in the parameters can give a nearly exact point a residual that's big enough to decide
 // between two fits. Chi-square is then taken as what a further step would leave, though that step
 // is too small for the parameters to hold.
-fn without_rounding(model: Model, points: [Point], solution: Solution) -> Solution {
-  Solution { parameters, free, .. } = solution
+fn without_rounding(model: Model, points: [Point], solution: Solution, free: Free) -> Solution {
+  parameters = solution.parameters
   is_nearly_exact = points.any(point => {
     parameters.end.abs() + point.position.abs() > max_plain_range * point.uncertainty
   })
 
   if not is_nearly_exact { return solution }
-  Solution { parameters, free, chi_square: linearize(model, points, parameters, free).leftover }
+  Solution { parameters, chi_square: linearize(model, points, parameters, free).leftover }
 }
 
 // Takes a model that's linear in its free parameters.
 fn solve(model: Model, points: [Point], from: Parameters<F64>, free: Free) -> Solution {
-  without_rounding(model, points, take_step(model, points, from, free))
+  without_rounding(model, points, take_step(model, points, from, free), free)
 }
 
 fn flat_guess(bend: F64) -> Parameters<F64> { Parameters { end: 0.0, change: 0.0, bend } }
@@ -167,9 +167,7 @@ fn improve(points: [Point], from: Solution, bracket: Bracket) -> Solution? {
 
 fn refine(points: [Point], from: Solution, bracket: Bracket, steps: Int = max_steps) -> Solution {
   var best = from
-  for _ in 0..steps {
-    best = improve(points, best, bracket) else return Solution { ..best, free: :all_three }
-  }
+  for _ in 0..steps { best = improve(points, best, bracket) else return best }
 
   fail Breakdown.no_convergence
 }
@@ -191,17 +189,22 @@ fn may_have_dip(before: F64, middle: F64, after: F64, lowest: F64) -> Bool {
 }
 
 // Takes the points in order of progress. The best curve may be one of the model's two limits: a
-// straight line, or a jump between the first two points. Its bend is then held, and isn't free.
-pub fn solve_saturating(points: [Point]) -> Solution {
+// straight line, or a jump between the first two points.
+pub fn solve_saturating(points: [Point]) -> (Shape, Solution) {
   require points.size >= 2
 
   // This is `hold_bend` in two passes. In one, it isn't vectorized, and a run takes 70% longer.
   trials = trial_bends(points)
     .map(bend => take_step(:saturating, points, flat_guess(bend), :end_and_change))
-    .map(trial => without_rounding(:saturating, points, trial))
+    .map(trial => without_rounding(:saturating, points, trial, :end_and_change))
   line = trials[0]
   jump = trials[trials.size - 1]
-  var best = if is_really_better(jump, line) { jump } else { line }
+  var best: (Shape, Solution) = if is_really_better(jump, line) {
+    (:jump, jump)
+  } else {
+    (:line, line)
+  }
+
   lowest = trials.map(trial => trial.chi_square).min() else panic("there are trials")
   for at, trial in trials {
     before = trials[max(at - 1, 0)]
@@ -209,7 +212,10 @@ pub fn solve_saturating(points: [Point]) -> Solution {
     if not may_have_dip(before.chi_square, trial.chi_square, after.chi_square, lowest) { continue }
     bracket = Bracket { low: before.parameters.bend, high: after.parameters.bend }
     refined = refine(points, trial, bracket)
-    if is_really_better(refined, best) and is_really_better(refined, jump) { best = refined }
+    if is_really_better(refined, best.1) and is_really_better(refined, jump) {
+      // With nearly exact points, steps that only clear up rounding can end with no bend at all.
+      best = (if refined.parameters.bend == 0.0 { :line } else { :curve }, refined)
+    }
   }
 
   best
@@ -232,14 +238,13 @@ fn nearer_minimum(points: [Point], from: Solution) -> Solution? {
 
   there = linearize(:saturating, points, found.parameters, :all_three)
   is_same_fit = not is_really_better(from, found) and not is_really_better(found, from)
-  if not (is_same_fit and there.improvement() < here.improvement()) { return none }
-  Solution { ..found, free: :all_three }
+  if is_same_fit and there.improvement() < here.improvement() { found } else { none }
 }
 
 // `refine` stops when chi-square can't show any more gain, about 1e-7 of a standard error from the
 // minimum. That's enough to change the sixth place of a curve that's followed for decades.
 //
-// Takes a saturating solution whose bend is free. It's already a good fit, so it stands if a step
+// Takes a saturating curve. It's already a good fit, so it stands if a step
 // from it overflows.
 pub fn polish(points: [Point], from: Solution) -> Solution {
   var best = from

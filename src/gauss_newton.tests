@@ -40,22 +40,22 @@ test "overflow is a breakdown" {
 
 test "a saturating curve is recovered, from barely bent to nearly a jump" {
   curve = Parameters { end: 85.0, change: -35.0, bend: each(0.001, 0.3, 4.0, 30.0) }
-  solution = solve_saturating(points_on(:saturating, curve))
+  (shape, solution) = solve_saturating(points_on(:saturating, curve))
   expect_exact(solution, curve)
-  expect solution.free == :all_three
+  expect shape == :curve
 }
 
 test "a shoreline that doesn't slow down gets the straight line, and never a negative bend" {
   (change, bend) = each((-35.0, -20.0), (-35.0, 0.0), (0.0, 0.0))
   points = points_on(:accelerating, Parameters { end: 85.0, change, bend })
-  expect solve_saturating(points) == solve_linear(points)
+  expect solve_saturating(points) == (:line, solve_linear(points))
 }
 
 test "a curve has to beat the line by 1e-10, or the line is its fit" {
   (bend, is_curved) = each((1e-6, false), (3e-6, false), (1e-5, true))
   points = points_on(:saturating, Parameters { end: -35.0, change: -35.0, bend })
   expect (solve_linear(points).chi_square > 1e-10) == is_curved
-  expect (solve_saturating(points).free == :all_three) == is_curved
+  expect (solve_saturating(points).0 == :curve) == is_curved
 }
 
 test "a shoreline that overshoots its level at the second point gets the jump" {
@@ -64,8 +64,8 @@ test "a shoreline that overshoots its level at the second point gets the jump" {
     Point { progress: F64(at) / 4.0, position: positions[at], uncertainty: 1.0 }
   })
 
-  solution = solve_saturating(points)
-  expect solution.free == :end_and_change
+  (shape, solution) = solve_saturating(points)
+  expect shape == :jump
   expect solution.parameters.change.is_near(-30.0, 1e-12)
   expect solution.chi_square.is_near(2.0, 1e-12)
 }
@@ -107,7 +107,7 @@ fn plain_chi_square(points: [Point], bend: F64) -> F64 {
 
 // The chi-square is really that of the bend that was found, and no bend in a fine sweep beats it.
 fn expect_best_curve(points: [Point]) {
-  Solution { parameters, chi_square: found, .. } = solve_saturating(points)
+  Solution { parameters, chi_square: found } = solve_saturating(points).1
   rounding = 1e-8 * (1.0 + found)
   if parameters.bend >= 0.001 {
     expect found.is_near(plain_chi_square(points, parameters.bend), rounding)
@@ -127,8 +127,8 @@ test "no bend in a fine sweep fits rough data better" (seed: Int) {
 test "polishing leaves a curve far nearer to its minimum than chi-square can tell" (seed: Int) {
   var rng = random.new(seed)
   points = rough_points(edit rng)
-  found = solve_saturating(points)
-  if found.free != :all_three { return }
+  (shape, found) = solve_saturating(points)
+  if shape != :curve { return }
   polished = polish(points, found)
   left = linearize(:saturating, points, polished.parameters, :all_three).improvement().sqrt()
   expect left < 1e-10 * (1.0 + found.chi_square).sqrt() and polished.parameters.bend > 0.0
@@ -184,12 +184,11 @@ test "a curve is only the fit if it beats the jump, however exact any surveys ar
   for edit point in points { point.position += noise * point.uncertainty * rng.normal() }
   points[0].position = 0.0
 
-  found = solve_saturating(points)
+  (shape, found) = solve_saturating(points)
   jump = plain_jump_chi_square(points)
   rounding = 1e-10 * (1.0 + jump)
-  is_jump = found.free == :end_and_change and found.parameters.bend > 0.0
-  if creep == 0.0 and noise == 0.0 { expect is_jump }
-  if found.free == :all_three { expect found.chi_square < jump - rounding / 2.0 }
+  if creep == 0.0 and noise == 0.0 { expect shape == :jump and found.parameters.bend > 0.0 }
+  if shape == :curve { expect found.chi_square < jump - rounding / 2.0 }
   expect found.chi_square <= jump + 2.0 * rounding
 }
 
@@ -198,7 +197,7 @@ test "the straight line is the fit of a straight shore, with one or two exact su
   var rng = random.new(seed)
   change = 200.0 * rng.float() - 100.0
   points = nearly_exact(edit rng, each(1, 2), progress => change * progress)
-  expect solve_saturating(points) == solve_linear(points)
+  expect solve_saturating(points) == (:line, solve_linear(points))
 }
 
 test "a curve has to beat the jump by 1e-10, and by no more if a survey is nearly exact" {
@@ -210,21 +209,21 @@ test "a curve has to beat the jump by 1e-10, and by no more if a survey is nearl
   points[0].position = 0.0
   points[1].position -= shortfall
   points[each(0, 3, 4)].uncertainty = each(1.0, 1e-10)
-  expect (solve_saturating(points).free == :all_three) == is_curved
+  expect (solve_saturating(points).0 == :curve) == is_curved
 }
 
 // At some sizes, the jump ties with both the line and the curve, though the curve beats the line.
 test "a curve has to beat the jump too, however little the shore moves" {
   size = 1e-5 * 1.01.powi(each(0..300))
-  shape = [0.0, 0.8, 1.0, 1.0, 1.0]
+  shares = [0.0, 0.8, 1.0, 1.0, 1.0]
   points = List.filled_by(5, at => Point {
     progress: F64(at) / 4.0,
-    position: size * shape[at],
+    position: size * shares[at],
     uncertainty: 1.0,
   })
 
-  found = solve_saturating(points)
-  if found.free == :all_three {
+  (shape, found) = solve_saturating(points)
+  if shape == :curve {
     expect found.chi_square < plain_jump_chi_square(points) - 1e-10
   }
 }

@@ -11,6 +11,13 @@ pub table Model | parameter_count: Size {
   saturating    | 3
 }
 
+// What a fit turned out to be. The linear model's is always a line, and the accelerating model's is
+// always a curve. The saturating model's may be a curve, or either of the limits that it tends to.
+pub type Shape =
+  | line   // the bend is held at 0
+  | jump   // the bend is held so sharp that the shore is already level at the second vintage
+  | curve  // the bend is fitted
+
 // Every model is a curve from `end - change` to `end`, and is a straight line if `bend` is 0. The
 // linear model ignores `bend`. T is F64, or a dual number when derivatives are wanted.
 //

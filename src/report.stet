@@ -133,11 +133,9 @@ fn accelerating_caveat(rates: Rates) -> Caveat? {
 // standard error. If the bend is vague, the two can both be tiny, and look like a shoreline known
 // to be still.
 fn saturating_caveat(fit: Fit, years: Size) -> Caveat? {
+  if fit.shape == :jump { return :already_level }
   latest = fit.rates.latest
-
-  // Of the two limits that have no standard error, the straight line always loses to the linear
-  // model.
-  error = scatter.widened_error(latest, fit, years) else return :already_level
+  error = scatter.widened_error(latest, fit, years) else panic("only a jump has no error")
   if error < latest.value.abs() { none } else { :poorly_known }
 }
 

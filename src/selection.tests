@@ -1,7 +1,5 @@
 import random
-import ./fits { Estimate, Finite, Rates }
-import ./gauss_newton { Solution }
-import ./models { Parameters }
+import ./fits { Finite }
 
 fn entries(rows: [(Int, F64)]) -> List<Vintage> {
   rows.map(((year, position)) => Vintage { year, position, uncertainty: 1.0 })
@@ -62,20 +60,7 @@ test "a tie on real data goes to the line, whatever the rounding errors" {
   }
 }
 
-fn scored(model: Model, aicc: Finite) -> Fit {
-  zero = Estimate { value: 0.0, standard_error: none }
-  Fit {
-    model,
-    solution: Solution {
-      parameters: Parameters { end: 0.0, change: 0.0, bend: 0.0 },
-      free: :end_and_change,
-      chi_square: 0.0,
-    },
-    rates: Rates { mean: zero, latest: zero, acceleration: zero },
-    chi_square: 0.0,
-    aicc,
-  }
-}
+fn scored(model: Model, aicc: Finite) -> Fit { Fit { ..fits.fit(model, decades([0.0; 5])), aicc } }
 
 test "a tie goes to the line and then to the accelerating curve, in any order" {
   var models = copy Model.all

@@ -55,7 +55,7 @@ fn Baseline.more_landward(self, a: Finite, b: Finite) -> Finite {
 }
 
 fn is_contender(fit: Fit, chosen: Fit) -> Bool {
-  is_only_the_line = fit.model == :saturating and fit.solution.parameters.bend == 0.0
+  is_only_the_line = fit.model == :saturating and fit.shape == :line
   not is_only_the_line and fit.aicc - chosen.aicc < max_aicc_excess + half_a_place
 }
 
@@ -203,8 +203,7 @@ spec fn covers(line: F64, position: F64, baseline: Baseline) -> Bool {
 
 // An AICc has six places, so this is at most 6 above, whatever the rounding in the subtraction.
 spec fn contends(fit: Fit, chosen: Fit) -> Bool {
-  fit.aicc - chosen.aicc < 6.0000005
-    and (fit.model != :saturating or fit.solution.parameters.bend != 0.0)
+  fit.aicc - chosen.aicc < 6.0000005 and (fit.model != :saturating or fit.shape != :line)
 }
 
 // Where a fit puts the shore this many years after the last vintage. It's none if that or its

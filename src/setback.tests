@@ -75,8 +75,21 @@ test "a saturating fit that's only the straight line doesn't contend, but a jump
   expect candidates[2].aicc < line.aicc + 6.0 and not is_contender(candidates[2], line)
 
   (flat, others) = fits_of(decades([1.0, -0.1, 0.0, 0.1, 0.0, 0.0, 0.0, 0.0]))
-  expect flat.model == :linear and others[2].rates.latest.standard_error is none
+  expect flat.model == :linear and others[2].shape == :jump
+  expect others[2].rates.latest.standard_error is none
   expect is_contender(others[2], flat)
+}
+
+// The search steps away from the straight line here, gains a little by rounding, and has no bend.
+test "a saturating fit that's refined to no bend is still only the straight line" {
+  positions = [
+    100.00000006190352, 97.00000003095175, 94.00000003095175, 91.0, 88.0, 85.0,
+    81.99999996904825, 78.99999996904825, 75.99999993809648,
+  ]
+
+  (line, candidates) = fits_of(decades(positions, 3.095176001754004e-8))
+  expect candidates[2].chi_square < line.chi_square and candidates[2].shape == :line
+  expect not is_contender(candidates[2], line)
 }
 
 // It jumps to a level of 100, with a standard error of 0.5, so its limit is exactly 99.
