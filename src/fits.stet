@@ -3,6 +3,7 @@ import extra/dual { Dual }
 import ./gauss_newton { Breakdown, Free, Point, Solution }
 import ./least_squares { System }
 import ./models { Model, Shape }
+import ./saturating
 import ./vintages { Vintage }
 
 pub type Finite = F64 where it.is_finite()
@@ -123,7 +124,7 @@ pub fn fit(model: Model, record: [Vintage]) -> Fit {
   (shape, solution) = match model {
     :linear => (Shape.line, gauss_newton.solve_linear(points))
     :accelerating => (Shape.curve, gauss_newton.solve_accelerating(points))
-    :saturating => gauss_newton.solve_saturating(points)
+    :saturating => saturating.best_fit(points)
   }
 
   Fit {
@@ -147,7 +148,7 @@ pub fn curve_of(fitted: Fit, record: [Vintage]) -> Curve {
   points = points_of(record, span)
   var solution = fitted.solution
   if model == :saturating and fitted.shape == :curve {
-    solution = gauss_newton.polish(points, solution)
+    solution = saturating.polish(points, solution)
   }
 
   system = gauss_newton.linearize(model, points, solution.parameters, free_in(fitted.shape))
