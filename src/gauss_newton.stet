@@ -1,4 +1,7 @@
-// Finds the parameters that minimize a model's chi-square.
+// The Gauss-Newton step, which moves a model's parameters toward its lowest chi-square.
+//
+// One step is all that a line or a parabola needs. saturating.stet builds its search from many.
+import hint
 import extra/dual { Dual }
 import ./least_squares { System }
 import ./models { Model, Parameters }
@@ -43,38 +46,41 @@ pub fn step_of(system: System) -> Parameters<F64>? {
   Parameters { end, change, bend }
 }
 
-// Takes one whole step. That lands on the minimum if the model is linear in its free parameters.
-pub fn take_step(model: Model, points: [Point], from: Parameters<F64>, free: Free) -> Solution {
+fn take_step(model: Model, points: [Point], from: Parameters<F64>, free: Free) -> Parameters<F64> {
   step = step_of(linearize(model, points, from, free)) else fail Breakdown.out_of_range
-  parameters = from + step
-  chi_square = points.sum(point => {
-    ((point.position - model.position(parameters, point.progress)) / point.uncertainty).powi(2)
-  })
-
-  if not chi_square.is_finite() { fail Breakdown.out_of_range }
-  Solution { parameters, chi_square }
+  from + step
 }
 
 // Up to this many times a point's uncertainty, the rounding in a position is too small to show in
 // chi-square.
 const max_plain_range = 1e6
 
-// Rounding in the parameters can give a nearly exact point a residual that's big enough to decide
-// between two fits. Chi-square is then taken as what a further step would leave, though that step
-// is too small for the parameters to hold.
-pub fn without_rounding(model: Model, points: [Point], solution: Solution, free: Free) -> Solution {
-  parameters = solution.parameters
+// Works out the chi-square of the parameters that a step led to.
+fn measure(model: Model, points: [Point], parameters: Parameters<F64>, free: Free) -> Solution {
   is_nearly_exact = points.any(point => {
     parameters.end.abs() + point.position.abs() > max_plain_range * point.uncertainty
   })
 
-  if not is_nearly_exact { return solution }
-  Solution { parameters, chi_square: linearize(model, points, parameters, free).leftover }
+  chi_square = if is_nearly_exact {
+    // Rounding in the parameters can give a nearly exact point a residual that's big enough to
+    // decide between two fits. So this is what a further step would leave, though that step is too
+    // small for the parameters to hold.
+    hint.cold_path()
+    linearize(model, points, parameters, free).leftover
+  } else {
+    points.sum(point => {
+      ((point.position - model.position(parameters, point.progress)) / point.uncertainty).powi(2)
+    })
+  }
+
+  if not chi_square.is_finite() { fail Breakdown.out_of_range }
+  Solution { parameters, chi_square }
 }
 
-// Takes a model that's linear in its free parameters.
+// Finds the best values of the free parameters, in one step. The model has to be linear in those,
+// as the saturating one is while its bend is held.
 pub fn solve(model: Model, points: [Point], from: Parameters<F64>, free: Free) -> Solution {
-  without_rounding(model, points, take_step(model, points, from, free), free)
+  measure(model, points, take_step(model, points, from, free), free)
 }
 
 pub fn flat_guess(bend: F64) -> Parameters<F64> { Parameters { end: 0.0, change: 0.0, bend } }
@@ -85,4 +91,12 @@ pub fn solve_linear(points: [Point]) -> Solution {
 
 pub fn solve_accelerating(points: [Point]) -> Solution {
   solve(:accelerating, points, flat_guess(0.0), :all_three)
+}
+
+// Solves with each of these bends held in turn. Calling `solve` for each would make a run 60%
+// longer, since this is only vectorized as two passes, and with the `cold_path` in `measure`.
+pub inline fn solve_for_bends(model: Model, points: [Point], bends: [F64]) -> List<Solution> {
+  bends
+    .map(bend => take_step(model, points, flat_guess(bend), :end_and_change))
+    .map(parameters => measure(model, points, parameters, :end_and_change))
 }

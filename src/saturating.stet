@@ -1,7 +1,5 @@
 // Searches for the saturating model's best fit.
-import ./gauss_newton {
-  Breakdown, Point, Solution, flat_guess, linearize, solve, step_of, take_step, without_rounding,
-}
+import ./gauss_newton { Breakdown, Point, Solution, linearize, solve, step_of }
 import ./models { Parameters, Shape }
 
 // The saturating model can have several local minima, so its bend is scanned before it's refined.
@@ -17,11 +15,6 @@ const max_steps = 200
 // the second is safely more than rounding.
 const converged_change = 1e-14
 const real_change = 1e-10
-
-// The best end and change for this bend.
-fn hold_bend(points: [Point], from: Parameters<F64>) -> Solution {
-  solve(:saturating, points, from, :end_and_change)
-}
 
 // From a straight line up to a shoreline that's already level at the second point. The vaguer the
 // first point is, the farther from it the curve may start, and the longer it takes to become level.
@@ -50,7 +43,7 @@ fn try_step(
   to_beat: Solution,
 ) -> Solution? {
   if not (bracket.low <= to.bend <= bracket.high) { return none }
-  solution = hold_bend(points, to)
+  solution = solve(:saturating, points, to, :end_and_change)
   if solution.chi_square < to_beat.chi_square { solution } else { none }
 }
 
@@ -110,10 +103,7 @@ fn may_have_dip(before: F64, middle: F64, after: F64, lowest: F64) -> Bool {
 pub fn best_fit(points: [Point]) -> (Shape, Solution) {
   require points.size >= 2
 
-  // This is `hold_bend` in two passes. In one, it isn't vectorized, and a run takes 70% longer.
-  trials = trial_bends(points)
-    .map(bend => take_step(:saturating, points, flat_guess(bend), :end_and_change))
-    .map(trial => without_rounding(:saturating, points, trial, :end_and_change))
+  trials = gauss_newton.solve_for_bends(:saturating, points, trial_bends(points))
   line = trials[0]
   jump = trials[trials.size - 1]
   var best: (Shape, Solution) = if is_really_better(jump, line) {
@@ -147,11 +137,21 @@ const polishing_steps = 3
 fn nearer_minimum(points: [Point], from: Solution) -> Solution? {
   bend = from.parameters.bend
   nudge = probe_change * (1.0 + bend)
-  probe = hold_bend(points, Parameters { ..from.parameters, bend: bend + nudge })
+  probe = solve(
+    :saturating,
+    points,
+    Parameters { ..from.parameters, bend: bend + nudge },
+    :end_and_change,
+  )
   here = linearize(:saturating, points, from.parameters, :all_three)
   step = try step_of(here)
   probe_step = try step_of(linearize(:saturating, points, probe.parameters, :all_three))
-  found = hold_bend(points, from.parameters + step * (nudge / (step.bend - probe_step.bend)))
+  found = solve(
+    :saturating,
+    points,
+    from.parameters + step * (nudge / (step.bend - probe_step.bend)),
+    :end_and_change,
+  )
 
   there = linearize(:saturating, points, found.parameters, :all_three)
   is_same_fit = not is_really_better(from, found) and not is_really_better(found, from)

@@ -1,5 +1,5 @@
 import random
-import ./gauss_newton { expect_exact, points_on, solve_linear }
+import ./gauss_newton { expect_exact, flat_guess, points_on, solve_linear }
 
 test "a saturating curve is recovered, from barely bent to nearly a jump" {
   curve = Parameters { end: 85.0, change: -35.0, bend: each(0.001, 0.3, 4.0, 30.0) }
@@ -35,7 +35,7 @@ test "a shoreline that overshoots its level at the second point gets the jump" {
 
 test "running out of steps is a breakdown, and not an answer" {
   points = points_on(:saturating, Parameters { end: 85.0, change: -35.0, bend: 4.0 })
-  from = hold_bend(points, flat_guess(3.0))
+  from = solve(:saturating, points, flat_guess(3.0), :end_and_change)
   expect refine(points, from, Bracket { low: 2.0, high: 5.0 }, 1) fails :no_convergence
 }
 
