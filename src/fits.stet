@@ -146,6 +146,10 @@ pub fn curve_of(fitted: Fit, record: [Vintage]) -> Curve {
   model = fitted.model
   span = years_between(record[0], record[record.size - 1])
   points = points_of(record, span)
+
+  // Following a curve for decades magnifies what's left of its distance from the minimum, until
+  // that can show in the sixth place. The rates stay within the record, where it seldom does. So
+  // only a projection pays for polishing, and a horizon changes no rate.
   var solution = fitted.solution
   if model == :saturating and fitted.shape == :curve {
     solution = saturating.polish(points, solution)

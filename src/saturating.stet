@@ -1,20 +1,48 @@
 // Searches for the saturating model's best fit.
+//
+// Its chi-square can have several minima, so steps from one guess might not find the lowest. The
+// search tries a series of bends, from the straight line to the jump, and then steps down into each
+// dip that those trials show.
 import ./gauss_newton { Breakdown, Point, Solution, linearize, solve, step_of }
 import ./models { Parameters, Shape }
 
-// The saturating model can have several local minima, so its bend is scanned before it's refined.
+// Takes the points in order of progress.
+pub fn best_fit(points: [Point]) -> (Shape, Solution) {
+  require points.size >= 2
+
+  trials = gauss_newton.solve_for_bends(:saturating, points, trial_bends(points))
+  (line, jump) = (trials[0], trials[trials.size - 1])
+  var shape = Shape.line, best = line
+  if is_really_better(jump, line) { (shape, best) = (:jump, jump) }
+  for dip in dips_among(trials) {
+    found = refine(points, dip.start, dip.bracket)
+
+    // The jump may be a little ahead of the line, and still not be `best`.
+    if is_really_better(found, best) and is_really_better(found, jump) {
+      (shape, best) = (refined_shape(found), found)
+    }
+  }
+
+  (shape, best)
+}
+
+// A change in chi-square, relative to 1 + chi-square, that's safely more than rounding.
+const real_change = 1e-10
+
+fn is_really_better(a: Solution, b: Solution) -> Bool {
+  a.chi_square < b.chi_square - real_change * (1.0 + b.chi_square)
+}
+
+// With nearly exact points, steps that only clear up rounding can end with no bend at all.
+fn refined_shape(found: Solution) -> Shape {
+  if found.parameters.bend == 0.0 { :line } else { :curve }
+}
+
 const first_trial_bend = 0.0625
 const trial_bend_ratio = 1.2
 
 // After this many time constants, the movement that's left is too small for an F64 to show.
 const time_constants_to_level = 40.0
-
-const max_steps = 200
-
-// Changes in chi-square, relative to 1 + chi-square. The first is too small to be worth a step, and
-// the second is safely more than rounding.
-const converged_change = 1e-14
-const real_change = 1e-10
 
 // From a straight line up to a shoreline that's already level at the second point. The vaguer the
 // first point is, the farther from it the curve may start, and the longer it takes to become level.
@@ -31,8 +59,54 @@ fn trial_bends(points: [Point]) -> List<F64> {
   bends + [sharpest]
 }
 
-// Two trial bends that have a minimum between them.
+// The range of bends that a search stays within.
 data Bracket { low: F64, high: F64 }
+
+// A trial that may be near a minimum, and the bends of the trials on either side of it.
+data Dip { start: Solution, bracket: Bracket }
+
+fn dips_among(trials: [Solution]) -> List<Dip> {
+  lowest = trials.map(trial => trial.chi_square).min() else panic("there are trials")
+  var dips = List<Dip>()
+  for at, trial in trials {
+    before = trials[max(at - 1, 0)]
+    after = trials[min(at + 1, trials.size - 1)]
+    is_low_point = trial.chi_square <= min(before.chi_square, after.chi_square)
+    if is_low_point or may_hide_dip(before.chi_square, trial.chi_square, after.chi_square, lowest) {
+      bracket = Bracket { low: before.parameters.bend, high: after.parameters.bend }
+      dips.push(Dip { start: trial, bracket })
+    }
+  }
+
+  dips
+}
+
+// A narrow dip can lie between two trials, so that neither is lower than both its neighbors. Its
+// only sign is then a steep fall in chi-square that suddenly slows. Measured as heights above the
+// lowest trial, three in a row of 100, 5 and 4 may hide one. Those of 9, 4 and 1 are an even
+// descent.
+//
+// Takes the chi-squares of three trials in a row, and the lowest of all the trials'.
+fn may_hide_dip(before: F64, middle: F64, after: F64, lowest: F64) -> Bool {
+  height = middle - lowest
+
+  // A dip only matters if it gets down to the lowest trial. Its bottom is like a parabola, which is
+  // four times as high at twice the distance. So if that bottom is within one trial of the middle,
+  // the fall to the middle was at least three times the middle's height.
+  fall = max(before, after) - middle
+  is_steep = fall > 3.0 * height + real_change * (1.0 + lowest)
+
+  // The fall slows if the second step keeps a larger share of its height than the first did: 4 of
+  // 5, after 5 of 100. That never happens on the way down one parabola. The shares are
+  // cross-multiplied here, since a height may be zero.
+  slows = height * height < (before - lowest) * (after - lowest)
+  is_steep and slows
+}
+
+const max_steps = 200
+
+// A change in chi-square, relative to 1 + chi-square, that's too small to be worth a step.
+const converged_change = 1e-14
 
 // Returns the solution that this step leads to, if it's in the bracket and is better than
 // `to_beat`.
@@ -75,57 +149,12 @@ fn improve(points: [Point], from: Solution, bracket: Bracket) -> Solution? {
   none
 }
 
+// Steps down to the minimum that's in the bracket.
 fn refine(points: [Point], from: Solution, bracket: Bracket, steps: Int = max_steps) -> Solution {
   var best = from
   for _ in 0..steps { best = improve(points, best, bracket) else return best }
 
   fail Breakdown.no_convergence
-}
-
-fn is_really_better(a: Solution, b: Solution) -> Bool {
-  a.chi_square < b.chi_square - real_change * (1.0 + b.chi_square)
-}
-
-// Takes the chi-squares of three trials in a row, and the lowest of all the trials'.
-fn may_have_dip(before: F64, middle: F64, after: F64, lowest: F64) -> Bool {
-  if middle <= min(before, after) { return true }
-
-  // A narrower dip shows as a steep fall that then slows. On the way down to a single minimum, each
-  // trial would gain a larger share of what's left than the one before it did. To be down to the
-  // lowest by the next trial, a parabola has to have just fallen by three times what's left.
-  left = middle - lowest
-  is_steep = max(before, after) - middle > 3.0 * left + real_change * (1.0 + lowest)
-  is_steep and left * left < (before - lowest) * (after - lowest)
-}
-
-// Takes the points in order of progress. The best curve may be one of the model's two limits: a
-// straight line, or a jump between the first two points.
-pub fn best_fit(points: [Point]) -> (Shape, Solution) {
-  require points.size >= 2
-
-  trials = gauss_newton.solve_for_bends(:saturating, points, trial_bends(points))
-  line = trials[0]
-  jump = trials[trials.size - 1]
-  var best: (Shape, Solution) = if is_really_better(jump, line) {
-    (:jump, jump)
-  } else {
-    (:line, line)
-  }
-
-  lowest = trials.map(trial => trial.chi_square).min() else panic("there are trials")
-  for at, trial in trials {
-    before = trials[max(at - 1, 0)]
-    after = trials[min(at + 1, trials.size - 1)]
-    if not may_have_dip(before.chi_square, trial.chi_square, after.chi_square, lowest) { continue }
-    bracket = Bracket { low: before.parameters.bend, high: after.parameters.bend }
-    refined = refine(points, trial, bracket)
-    if is_really_better(refined, best.1) and is_really_better(refined, jump) {
-      // With nearly exact points, steps that only clear up rounding can end with no bend at all.
-      best = (if refined.parameters.bend == 0.0 { :line } else { :curve }, refined)
-    }
-  }
-
-  best
 }
 
 // A change of bend, relative to 1 + bend, that's safely more than rounding.
@@ -159,10 +188,9 @@ fn nearer_minimum(points: [Point], from: Solution) -> Solution? {
 }
 
 // `refine` stops when chi-square can't show any more gain, about 1e-7 of a standard error from the
-// minimum. That's enough to change the sixth place of a curve that's followed for decades.
+// minimum. This goes nearer, for `fits.curve_of`.
 //
-// Takes a saturating curve. It's already a good fit, so it stands if a step
-// from it overflows.
+// Takes a fit whose shape is a curve. It's already a good fit, so it stands if a step overflows.
 pub fn polish(points: [Point], from: Solution) -> Solution {
   var best = from
   for _ in 0..polishing_steps {

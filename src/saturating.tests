@@ -191,6 +191,14 @@ test "a curve has to beat the jump too, however little the shore moves" {
   }
 }
 
+test may_hide_dip {
+  110.0, 15.0, 14.0, 10.0 => true   // steep, and then slow
+  14.0, 15.0, 110.0, 10.0 => true   // the same, from the other side
+  19.0, 14.0, 11.0, 10.0  => false  // down a parabola
+  110.0, 15.0, 10.1, 10.0 => false  // steep, and then steeper
+  20.0, 15.0, 14.0, 10.0  => false  // slow, but not steep before that
+}
+
 // Chi-square dips to its lowest at a bend of about 16, rises, and then falls toward the jump's.
 const narrow_dip = [
   (0.0, 38.2591861147842, 6.079712830550118),
