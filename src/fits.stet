@@ -1,5 +1,6 @@
 // Fits one model to a transect's vintages, and gives the result in years.
 import extra/dual { Dual }
+import ./decimals
 import ./gauss_newton { Breakdown, Free, Point, Solution }
 import ./least_squares { System }
 import ./models { Model, Shape }
@@ -26,9 +27,6 @@ pub data Fit {
   aicc: Finite,
 } where (rates.latest.standard_error is none) == (shape == :jump)
 
-// The decimal places that an AICc is rounded to, so that rounding errors can't decide a tie.
-pub const aicc_places = 6
-
 // An F64 has about 16 digits. If a transect's whole range is more than this many times its smallest
 // uncertainty, too few are left to tell a good fit from a bad one.
 const max_dynamic_range = 1e12
@@ -44,12 +42,14 @@ pub fn qualifies(model: Model, distinct_years: Size) -> Bool {
 fn finite(value: F64) -> Finite { Finite.of(value) else fail Breakdown.out_of_range }
 
 // The small-sample AIC for known Gaussian errors, without the constant that all models share.
+// It's rounded as it's printed, so that rounding errors can't decide a tie, and so that a reader
+// can check the choice of model.
 fn aicc(model: Model, chi_square: F64, distinct_years: Size) -> F64 {
   proved require qualifies(model, distinct_years)
 
   k = model.parameter_count
   correction = F64(2 * k * (k + 1)) / F64(distinct_years - k - 1)
-  (chi_square + F64(2 * k) + correction).round_to(aicc_places)
+  (chi_square + F64(2 * k) + correction).round_to(decimals.places)
 }
 
 // README.md's formula, worked out by hand for two parameters and for three.

@@ -1,6 +1,7 @@
 // Writes the results as CSV, with a row for each transect.
 import csv
-import ./fits { Estimate, Finite, Fit, Rates }
+import ./decimals { as_printed, number }
+import ./fits { Estimate, Fit, Rates }
 import ./models { Model }
 import ./scatter
 import ./selection { Analysis }
@@ -92,12 +93,6 @@ fn LineCells.in_order(take self) -> List<Text> {
 
 pub data Transect { name: Text, analysis: Analysis }
 
-// This shows every place of an AICc, so that a reader can check the choice of model.
-fn number(value: F64) -> Text {
-  text = value.to_fixed(fits.aicc_places)
-  if text.to_float() == 0.0 { text.trim_prefix("-") } else { text }
-}
-
 // An error that overflows as it's widened is left out, since scatter mustn't fail a fit. `years` is
 // the count of distinct years, here and below.
 fn cells(estimate: Estimate, fit: Fit, years: Size) -> (Text, Text) {
@@ -106,8 +101,6 @@ fn cells(estimate: Estimate, fit: Fit, years: Size) -> (Text, Text) {
   error = scatter.widened_error(estimate, fit, years)
   (number(estimate.value), if error is some(size) and size.is_finite() { number(size) } else { "" })
 }
-
-fn as_printed(value: Finite) -> F64 { number(value).to_float() else panic("it's all digits") }
 
 // The reasons to be careful with a model's latest rate.
 table Caveat    | message: Str {
