@@ -18,10 +18,7 @@ pub table Free   | count: least_squares.Unknowns {
 pub data Solution { parameters: Parameters<F64>, chi_square: F64 }
 
 // The reasons that a model which qualifies may have no fit.
-pub table Breakdown | message: Str {
-  out_of_range      | "the numbers are too extreme to calculate with"
-  no_convergence    | "Gauss-Newton did not converge"
-}
+pub type Breakdown = out_of_range | no_convergence
 
 // Any formula of the result also gives its derivatives by end, change and bend, in that order.
 pub fn as_variables(parameters: Parameters<F64>) -> Parameters<Dual<F64, 3>> {

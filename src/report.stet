@@ -1,11 +1,12 @@
 // Writes the results as CSV, with a row for each transect.
 import csv
-import ./decimals { as_printed, number }
+import ./decimals { number }
 import ./fits { Estimate, Fit, Rates }
 import ./models { Model }
+import ./notes { Note }
 import ./scatter
 import ./selection { Analysis }
-import ./setback { Horizon }
+import ./setback { Horizon, LineOutcome }
 import ./vintages { Vintage }
 
 // Each cell is empty unless it applies to the transect.
@@ -102,90 +103,17 @@ fn cells(estimate: Estimate, fit: Fit, years: Size) -> (Text, Text) {
   (number(estimate.value), if error is some(size) and size.is_finite() { number(size) } else { "" })
 }
 
-// The reasons to be careful with a model's latest rate.
-table Caveat    | message: Str {
-  turned_around | "turned around: the latest rate runs against the earlier movement"
-  slowing_down  | "slowing down: the latest rate is smaller than the mean rate"
-  already_level | "already level at the second vintage: the latest rate is not measured"
-  poorly_known  | "how fast it leveled off is poorly known: the latest rate is less sure than its standard error says"
-}
+fn line_cells(outcome: LineOutcome) -> LineCells {
+  claim shows_line(result.in_order(), outcome)
 
-const poor_fit = "poor fit: the positions scatter far more than their uncertainties allow"
-const far_horizon = "far horizon: it is further ahead than the record is long"
-const no_acceleration = "no acceleration allowed for: the record has too few years"
-
-// A parabola may bend either way. This goes by the printed rates, so that a reader can check it.
-fn accelerating_caveat(rates: Rates) -> Caveat? {
-  mean = as_printed(rates.mean.value)
-  latest = as_printed(rates.latest.value)
-  if latest != 0.0 and (mean == 0.0 or (latest < 0.0) != (mean < 0.0)) { return :turned_around }
-  if latest.abs() < mean.abs() { :slowing_down } else { none }
-}
-
-// A saturating curve's latest rate falls exponentially with its bend, and so does that rate's
-// standard error. If the bend is vague, the two can both be tiny, and look like a shoreline known
-// to be still.
-fn saturating_caveat(fit: Fit, years: Size) -> Caveat? {
-  if fit.shape == :jump { return :already_level }
-  latest = fit.rates.latest
-  error = scatter.widened_error(latest, fit, years) else panic("only a jump has no error")
-  if error < latest.value.abs() { none } else { :poorly_known }
-}
-
-fn joined(first: Str, second: Str) -> Text {
-  if first == "" { second } else if second == "" { first } else { "{first}; {second}" }
-}
-
-fn note_on(chosen: Fit, years: Size, line_note: Str) -> Text {
-  claim shows_caveats(result, chosen, years, line_note)
-  claim accelerates_unless_noted(result, chosen)
-
-  caveat = match chosen.model {
-    :linear => none
-    :accelerating => accelerating_caveat(chosen.rates)
-    :saturating => saturating_caveat(chosen, years)
-  }
-
-  is_poor = as_printed(chosen.chi_square) > 4.0 * scatter.degrees_of_freedom(chosen, years)
-  joined(caveat?.message else "", joined(line_note, if is_poor { poor_fit } else { "" }))
-}
-
-// Also returns the notes on the line, which may be empty.
-fn line_cells(
-  chosen: Fit,
-  candidates: [Fit],
-  record: [Vintage],
-  horizon: Horizon?,
-) -> (LineCells, Text) {
-  claim if horizon is some(given) {
-    shows_line(result.0.in_order(), chosen, candidates, record, given)
-  }
-
-  claim result.1 == line_note_for(chosen, candidates, record, horizon)
-
-  // Nobody takes a straight line's setback for one that's safe from an acceleration, when it isn't.
-  claim if chosen.model == :linear
-      and horizon is some(given)
-      and setback.line_for(chosen, candidates, record, given) returns drawn {
-    setback.allows_for_acceleration(drawn, candidates, record, given)
-      or result.1.ends_with(no_acceleration)
-  }
-
-  wanted = horizon else return (LineCells {}, "")
-  line = setback.line_for(chosen, candidates, record, wanted) catch reason {
-    return (LineCells {}, reason.message)
-  }
-
-  filled = LineCells {
+  :drawn(line) = outcome else return LineCells {}
+  LineCells {
     projected_position: number(line.projected.position),
     projected_position_se: number(line.projected.error),
     setback_position: number(line.position),
     setback_distance: number(line.distance),
     setback_from: line.set_by?.name else "last_vintage",
   }
-
-  far_note = if line.is_far { far_horizon } else { "" }
-  (filled, joined(far_note, if line.omits_acceleration { no_acceleration } else { "" }))
 }
 
 fn Row.add_chosen(edit self, chosen: Fit, years: Size) {
@@ -221,13 +149,13 @@ fn row_of(transect: Transect, horizon: Horizon?) -> List<Text> {
         result,
         chosen,
         years,
-        line_note_for(chosen, all, transect.analysis.record, horizon),
+        setback.outcome_for(chosen, all, transect.analysis.record, horizon),
       )
     }
 
-    prove if transect.analysis.outcome is :fitted(chosen, all) and horizon is some(given) {
+    prove if transect.analysis.outcome is :fitted(chosen, all) and horizon is not none {
       line_cells_in(result) is some(found)
-        and shows_line(found, chosen, all, transect.analysis.record, given)
+        and shows_line(found, setback.outcome_for(chosen, all, transect.analysis.record, horizon))
     }
 
     prove if transect.analysis.outcome is not :fitted(_, _) { shows_no_fit(result) }
@@ -243,14 +171,14 @@ fn row_of(transect: Transect, horizon: Horizon?) -> List<Text> {
 
   var line = LineCells {}
   match transect.analysis.outcome {
-    :too_few_years => row.note = "too few distinct years for any model"
-    :broke_down(model, reason) => row.note = "the {model.name} fit failed: {reason.message}"
+    :too_few_years => row.note = Note.too_few_years.text()
+    :broke_down(model, reason) => row.note = Note.fit_failed(model, reason).text()
     :fitted(chosen, candidates) => {
       row.add_chosen(chosen, record.size)
       row.add_candidates(candidates, record.size)
-      (filled, line_note) = line_cells(chosen, candidates, record, horizon)
-      line = filled
-      row.note = note_on(chosen, record.size, line_note)
+      outcome = setback.outcome_for(chosen, candidates, record, horizon)
+      line = line_cells(outcome)
+      row.note = notes.on_fit(chosen, record.size, outcome)
     }
   }
 
@@ -341,32 +269,22 @@ spec fn shows_chosen(row: [Text], chosen: Fit, years: Size) -> Bool {
     and under(row, "chi_square") == number(chosen.chi_square)
 }
 
-spec fn shows_note(row: [Text], chosen: Fit, years: Size, line_note: Str) -> Bool {
+spec fn shows_note(row: [Text], chosen: Fit, years: Size, outcome: LineOutcome) -> Bool {
   under(row, "note") is some(note)
-    and shows_caveats(note, chosen, years, line_note)
-    and accelerates_unless_noted(note, chosen)
+    and notes.are_all_due(note, chosen, years, outcome)
+    and notes.accelerates_unless_noted(note, chosen)
 }
 
-// `setback.line_for` has the claims about the line itself.
-spec fn shows_line(
-  found: [Text],
-  chosen: Fit,
-  candidates: [Fit],
-  record: [Vintage],
-  horizon: Horizon,
-) -> Bool {
+// `setback.outcome_for` and `line_for` have the claims about the line itself.
+spec fn shows_line(found: [Text], outcome: LineOutcome) -> Bool {
   opaque
   [projected, error, position, distance, source] = found else return false
-  if setback.line_for(chosen, candidates, record, horizon) returns line {
-    return projected == number(line.projected.position)
-      and error == number(line.projected.error)
-      and position == number(line.position)
-      and distance == number(line.distance)
-      and source == if line.set_by is some(model) { model.name } else { "last_vintage" }
-  }
-
-  setback.line_for(chosen, candidates, record, horizon) fails _
-    and every cell in found { cell == "" }
+  :drawn(line) = outcome else return every cell in found { cell == "" }
+  projected == number(line.projected.position)
+    and error == number(line.projected.error)
+    and position == number(line.position)
+    and distance == number(line.distance)
+    and source == if line.set_by is some(model) { model.name } else { "last_vintage" }
 }
 
 spec fn line_cells_in(row: [Text]) -> [Text]? {
@@ -377,64 +295,6 @@ spec fn line_cells_in(row: [Text]) -> [Text]? {
     try under(row, "setback_distance"),
     try under(row, "setback_from"),
   ]
-}
-
-spec fn line_note_for(chosen: Fit, candidates: [Fit], record: [Vintage], horizon: Horizon?) -> Str {
-  opaque
-  wanted = horizon else return ""
-  if setback.line_for(chosen, candidates, record, wanted) fails reason { return reason.message }
-  if setback.line_for(chosen, candidates, record, wanted) returns line {
-    if line.is_far and line.omits_acceleration { return "{far_horizon}; {no_acceleration}" }
-    if line.is_far { return far_horizon }
-    if line.omits_acceleration { return no_acceleration }
-  }
-
-  ""
-}
-
-spec fn caveat_for(chosen: Fit, years: Size) -> Caveat? {
-  Rates { mean, latest, .. } = chosen.rates
-  match chosen.model {
-    :linear => none
-    :accelerating =>
-      trend_of(try number(mean.value).to_float(), try number(latest.value).to_float())
-    :saturating => match scatter.full_error(latest, chosen, years) {
-      none => :already_level
-      some(error) if error < latest.value.abs() => none
-      else => :poorly_known
-    }
-  }
-}
-
-spec fn trend_of(mean: F64, latest: F64) -> Caveat? {
-  if mean <= 0.0 < latest or latest < 0.0 <= mean { return :turned_around }
-  if latest.abs() < mean.abs() { :slowing_down } else { none }
-}
-
-spec fn shows_caveats(note: Str, chosen: Fit, years: Size, line_note: Str) -> Bool {
-  opaque
-  some(chi_square) = number(chosen.chi_square).to_float() else return false
-  is_poor = chi_square > 4.0 * scatter.spare_years(chosen, years)
-  match caveat_for(chosen, years) {
-    some(first) if line_note != "" and is_poor => note == "{first.message}; {line_note}; {poor_fit}"
-    some(first) if line_note != "" => note == "{first.message}; {line_note}"
-    some(first) if is_poor => note == "{first.message}; {poor_fit}"
-    some(only) => note == only.message
-    none if line_note != "" and is_poor => note == "{line_note}; {poor_fit}"
-    none if is_poor => note == poor_fit
-    none => note == line_note
-  }
-}
-
-// A planner may take "accelerating" at its word, unless the note says otherwise.
-spec fn accelerates_unless_noted(note: Str, chosen: Fit) -> Bool {
-  opaque
-  chosen.model != :accelerating
-    or note.starts_with("turned around")
-    or note.starts_with("slowing down")
-    or (number(chosen.rates.mean.value).to_float() is some(mean)
-      and number(chosen.rates.latest.value).to_float() is some(latest)
-      and (latest <= mean <= 0.0 or 0.0 <= mean <= latest))
 }
 
 spec fn shows_aicc(cell: Text?, model: Model, candidates: [Fit]) -> Bool {
@@ -481,9 +341,11 @@ spec fn shows(row: [Text], transect: Transect, horizon: Horizon?) -> Bool {
     and match transect.analysis.outcome {
       :fitted(chosen, candidates) => shows_chosen(row, chosen, years)
         and shows_candidates(row, candidates, years)
-        and shows_note(row, chosen, years, line_note_for(chosen, candidates, record, horizon))
-        and if horizon is some(given) {
-          line_cells_in(row) is some(found) and shows_line(found, chosen, candidates, record, given)
+        and setback.outcome_for(chosen, candidates, record, horizon) returns _
+        and shows_note(row, chosen, years, setback.outcome_for(chosen, candidates, record, horizon))
+        and if horizon is not none {
+          line_cells_in(row) is some(found)
+            and shows_line(found, setback.outcome_for(chosen, candidates, record, horizon))
         }
       :too_few_years | :broke_down(_, _) => shows_no_fit(row)
     }

@@ -4,10 +4,14 @@ import ./gauss_newton { Breakdown }
 // file.
 test "a failed fit's note names its own model and reason" {
   model = each(Model.all)
-  reason = each(Breakdown.all)
+  (reason, message) = each(
+    (Breakdown.out_of_range, "the numbers are too extreme to calculate with"),
+    (Breakdown.no_convergence, "Gauss-Newton did not converge"),
+  )
+
   analysis = Analysis { record: [], outcome: :broke_down(model, reason) }
   expect row_of(Transect { name: "a", analysis }, none).last()
-    == "the {model.name} fit failed: {reason.message}"
+    == "the {model.name} fit failed: {message}"
 }
 
 test "a standard error that's too large to widen is left empty, and the fit stands" {
@@ -19,5 +23,5 @@ test "a standard error that's too large to widen is left empty, and the fit stan
   analysis = Analysis { record, outcome: :fitted(chosen, [chosen]) }
   row = row_of(Transect { name: "a", analysis }, none)
   expect row[4..9] == ["saturating", "1.000000", "0.500000", "1.000000", ""]
-  expect row.last() == Caveat.poorly_known.message
+  expect row.last() == Note.poorly_known.text()
 }

@@ -27,10 +27,10 @@ pub data Line {
 }
 
 // The reasons that a fitted transect may have no line.
-pub table NoLine | message: Str {
-  out_of_reach   | "no projection: the horizon is not within the 200 years from the last vintage"
-  too_large      | "no projection: the numbers are too large"
-}
+pub type NoLine = out_of_reach | too_large
+
+// What came of a fitted transect's line. None is asked for if there's no horizon.
+pub type LineOutcome = not_asked | no_line(NoLine) | drawn(Line)
 
 const max_years_ahead = 200
 const max_aicc_excess = 6.0
@@ -188,6 +188,26 @@ pub fn line_for(chosen: Fit, candidates: [Fit], record: [Vintage], horizon: Hori
     omits_acceleration: chosen.model == :linear
       and not candidates.any(fit => fit.model == :accelerating and is_contender(fit, chosen)),
   }
+}
+
+pub fn outcome_for(
+  chosen: Fit,
+  candidates: [Fit],
+  record: [Vintage],
+  horizon: Horizon?,
+) -> LineOutcome {
+  claim match result {
+    :not_asked => horizon is none
+    :no_line(reason) => horizon is some(given)
+      and line_for(chosen, candidates, record, given) fails failure
+      and failure == reason
+    :drawn(line) => horizon is some(given)
+      and line_for(chosen, candidates, record, given) returns own
+      and identical(line, own)
+  }
+
+  wanted = horizon else return :not_asked
+  :drawn(line_for(chosen, candidates, record, wanted) catch reason { return :no_line(reason) })
 }
 
 // How many years the horizon is after the last vintage.
