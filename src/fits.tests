@@ -1,12 +1,6 @@
 import random
-import ./vintages { Uncertainty }
-
-// A vintage every ten years from 1980.
-fn decades(positions: [F64], uncertainty: Uncertainty = 2.0) -> List<Vintage> {
-  List.filled_by(positions.size, at => {
-    Vintage { year: 1980 + 10 * at, position: positions[at], uncertainty }
-  })
-}
+import ./samples { decades }
+import ./textbook { Observation }
 
 fn expect_estimate(found: Estimate, value: F64, standard_error: F64) {
   expect found.value.is_near(value, 1e-9)
@@ -18,7 +12,7 @@ expect not qualifies(:accelerating, 4) and qualifies(:accelerating, 5)
 expect not qualifies(:saturating, 4) and qualifies(:saturating, 5)
 
 test "a line, worked by hand" {
-  line = fit(:linear, decades([101.0, 89.0, 79.0, 71.0]))
+  line = fit(:linear, decades([101.0, 89.0, 79.0, 71.0], 2.0))
 
   // The squares of the years' distances from their mean add up to 500.
   expect_estimate(line.rates.mean, -1.0, 2.0 / 500.0.sqrt())
@@ -29,7 +23,7 @@ test "a line, worked by hand" {
 }
 
 test "a parabola, worked by hand" {
-  parabola = fit(:accelerating, decades([100.0, 99.0, 96.0, 91.0, 84.0]))
+  parabola = fit(:accelerating, decades([100.0, 99.0, 96.0, 91.0, 84.0], 2.0))
 
   // About the middle year, the variances of the coefficients of t and t² are independent.
   (of_t, of_square) = (4.0 / 1000.0, 4.0 / 140_000.0)
@@ -40,7 +34,7 @@ test "a parabola, worked by hand" {
 }
 
 test "a distance that halves every ten years" {
-  rates = fit(:saturating, decades([160.0, 80.0, 40.0, 20.0, 10.0])).rates
+  rates = fit(:saturating, decades([160.0, 80.0, 40.0, 20.0, 10.0], 2.0)).rates
   decay = 2.0.ln() / 10.0
   expect rates.mean.value.is_near(-150.0 / 40.0, 1e-7)
   expect rates.latest.value.is_near(-10.0 * decay, 1e-7)
@@ -48,7 +42,7 @@ test "a distance that halves every ten years" {
 }
 
 test "a jump has a mean rate, but its latest rate of zero claims no standard error" {
-  rates = fit(:saturating, decades([50.0, 19.0, 20.0, 21.0, 20.0])).rates
+  rates = fit(:saturating, decades([50.0, 19.0, 20.0, 21.0, 20.0], 2.0)).rates
   expect_estimate(rates.mean, -30.0 / 40.0, 5.0.sqrt() / 40.0)
   expect rates.latest.value.abs() < 1e-12 and rates.latest.standard_error is none
   expect rates.acceleration.standard_error is none
@@ -61,7 +55,7 @@ test "a fit says whether it's a line, a jump or a curve" {
     ([160.0, 80.0, 40.0, 20.0, 10.0], Shape.curve),
   )
 
-  shapes = Model.all.map(model => fit(model, decades(positions)).shape)
+  shapes = Model.all.map(model => fit(model, decades(positions, 2.0)).shape)
   expect shapes == [:line, :curve, saturating_shape]
 }
 
@@ -73,7 +67,7 @@ test "a line's later positions, worked by hand" {
   ahead = each(0, 1, 200)
   from_middle = F64(ahead) + 15.0
   expect_estimate(
-    position_after(:linear, decades([101.0, 89.0, 79.0, 71.0]), ahead),
+    position_after(:linear, decades([101.0, 89.0, 79.0, 71.0], 2.0), ahead),
     85.0 - from_middle,
     2.0 * (1.0 / 4.0 + from_middle.powi(2) / 500.0).sqrt(),
   )
@@ -83,19 +77,19 @@ test "a parabola is followed through its turn, worked by hand" {
   // It turns 10 years after its last vintage. 50 years after its middle one, t² is 2300 above its
   // mean.
   expect_estimate(
-    position_after(:accelerating, decades([25.0, 16.0, 9.0, 4.0, 1.0]), 30),
+    position_after(:accelerating, decades([25.0, 16.0, 9.0, 4.0, 1.0], 2.0), 30),
     4.0,
     2.0 * (1.0 / 5.0 + 2500.0 / 1000.0 + 2300.0.powi(2) / 140_000.0).sqrt(),
   )
 }
 
 test "a distance that halves every ten years goes on halving" {
-  record = decades([160.0, 80.0, 40.0, 20.0, 10.0])
+  record = decades([160.0, 80.0, 40.0, 20.0, 10.0], 2.0)
   expect position_after(:saturating, record, 20).value.is_near(2.5, 1e-11)
 }
 
 test "a jump stays at its level, with the standard error of the mean of the later vintages" {
-  var record = decades([50_000.0, 19.0, 20.0, 21.0, 20.0])
+  var record = decades([50_000.0, 19.0, 20.0, 21.0, 20.0], 2.0)
   record[0].year = each(1989, 1980, 1000)
   record[0].uncertainty = each(0.001, 2.0, 1000.0)
   expect fit(:saturating, record).rates.latest.standard_error is none
@@ -110,11 +104,11 @@ test "a later position that overflows is none" {
 
 test "the standard errors match the scatter of repeated surveys" {
   model = each(Model.all)
-  truth = decades([160.0, 112.0, 78.4, 54.9, 38.4, 26.9, 18.8])
+  truth = decades([160.0, 112.0, 78.4, 54.9, 38.4, 26.9, 18.8], 2.0)
   expected = fit(model, truth).rates
   var rng = random.new(1), squares = 0.0
   for _ in 0..2000 {
-    survey = decades(truth.map(vintage => vintage.position + 2.0 * rng.normal()))
+    survey = decades(truth.map(vintage => vintage.position + 2.0 * rng.normal()), 2.0)
     squares += (fit(model, survey).rates.latest.value - expected.latest.value).powi(2)
   }
 
@@ -124,7 +118,7 @@ test "the standard errors match the scatter of repeated surveys" {
 
 test "moving the baseline or the calendar changes nothing" {
   model = each(Model.all)
-  record = decades([160.0, 81.0, 39.0, 22.0, 9.0])
+  record = decades([160.0, 81.0, 39.0, 22.0, 9.0], 2.0)
   moved = record.map(vintage => {
     Vintage { ..vintage, year: vintage.year - 5000, position: vintage.position + 5e9 }
   })
@@ -138,7 +132,7 @@ test "numbers that an F64 can't resolve are a breakdown" {
   expect fit(model, decades([0.0; 5], 5e-324)) fails :out_of_range
   expect fit(model, decades([-1e308, 1e308, 0.0, 0.0, 0.0], 1e308)) fails :out_of_range
 
-  var ancient = decades([1.0, 2.0, 3.0, 4.0, 5.0])
+  var ancient = decades([1.0, 2.0, 3.0, 4.0, 5.0], 2.0)
   ancient[0].year = Int.min_value()
   expect fit(model, ancient) fails :out_of_range
 }
@@ -147,7 +141,7 @@ test "a position may be up to 1e12 of the smallest uncertainty from the first, o
   model = each(Model.all)
   side = each(-1.0, 1.0)
   farthest = each(1..5)
-  var record = decades([0.0; 5])
+  var record = decades([0.0; 5], 2.0)
   record[each(0..5)].uncertainty = 0.5
   record[farthest].position = side * 5e11
   expect fit(model, record) succeeds
@@ -156,7 +150,7 @@ test "a position may be up to 1e12 of the smallest uncertainty from the first, o
 }
 
 test "the years may span up to a million" {
-  var record = decades([1.0, 2.0, 3.0, 4.0])
+  var record = decades([1.0, 2.0, 3.0, 4.0], 2.0)
   record[0].year = record[3].year - 1_000_000
   expect fit(:linear, record) succeeds
   record[0].year -= 1
@@ -180,17 +174,13 @@ test "a line through uneven years and uncertainties is the textbook regression" 
     record.push(Vintage { year, position: F64(sample.position) / 10.0, uncertainty })
   }
 
-  rows = record.map(vintage => (vintage.uncertainty.powi(-2), F64(vintage.year), vintage.position))
-  total = rows.sum(((w, _, _)) => w)
-  mean_x = rows.sum(((w, x, _)) => w * x) / total
-  mean_y = rows.sum(((w, _, y)) => w * y) / total
-  spread = rows.sum(((w, x, _)) => w * (x - mean_x).powi(2))
-  slope = rows.sum(((w, x, y)) => w * (x - mean_x) * (y - mean_y)) / spread
-  chi_square = rows.sum(((w, x, y)) => w * (y - mean_y - slope * (x - mean_x)).powi(2))
+  expected = textbook.regression(record.map(vintage => {
+    Observation { x: F64(vintage.year), y: vintage.position, uncertainty: vintage.uncertainty }
+  }))
 
   line = fit(:linear, record)
-  expect_estimate(line.rates.mean, slope, 1.0 / spread.sqrt())
-  expect line.chi_square.is_near(chi_square, 1e-9 * (1.0 + chi_square))
+  expect_estimate(line.rates.mean, expected.slope, expected.slope_error)
+  expect line.chi_square.is_near(expected.chi_square, 1e-9 * (1.0 + expected.chi_square))
 }
 
 // With no weight on the far year, the fit has to be the curve that the other six are exactly on.

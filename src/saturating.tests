@@ -1,5 +1,6 @@
 import random
 import ./gauss_newton { expect_exact, flat_guess, points_on, solve_linear }
+import ./textbook { Observation }
 
 test "a saturating curve is recovered, from barely bent to nearly a jump" {
   curve = Parameters { end: 85.0, change: -35.0, bend: each(0.001, 0.3, 4.0, 30.0) }
@@ -56,16 +57,15 @@ fn rough_points(edit rng: random.Rng) -> List<Point> {
 
 // The chi-square of a textbook weighted regression on exp(-bend * progress).
 fn plain_chi_square(points: [Point], bend: F64) -> F64 {
-  rows = points.map(point => {
-    (point.uncertainty.powi(-2), (-bend * point.progress).exp(), point.position)
+  observations = points.map(point => {
+    Observation {
+      x: (-bend * point.progress).exp(),
+      y: point.position,
+      uncertainty: point.uncertainty,
+    }
   })
 
-  total = rows.sum(((w, _, _)) => w)
-  mean_x = rows.sum(((w, x, _)) => w * x) / total
-  mean_y = rows.sum(((w, _, y)) => w * y) / total
-  slope = rows.sum(((w, x, y)) => w * (x - mean_x) * (y - mean_y))
-    / rows.sum(((w, x, _)) => w * (x - mean_x).powi(2))
-  rows.sum(((w, x, y)) => w * (y - mean_y - slope * (x - mean_x)).powi(2))
+  textbook.regression(observations).chi_square
 }
 
 // The chi-square is really that of the bend that was found, and no bend in a fine sweep beats it.

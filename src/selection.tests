@@ -1,13 +1,9 @@
 import random
 import ./fits { Finite }
+import ./samples { decades }
 
 fn entries(rows: [(Int, F64)]) -> List<Vintage> {
   rows.map(((year, position)) => Vintage { year, position, uncertainty: 1.0 })
-}
-
-// A vintage every ten years from 1980.
-fn decades(positions: [F64]) -> List<Vintage> {
-  entries(List.filled_by(positions.size, at => (1980 + 10 * at, positions[at])))
 }
 
 fn winner(transect: [Vintage]) -> Model? {

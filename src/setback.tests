@@ -1,12 +1,6 @@
 import random
+import ./samples { decades }
 import ./selection
-
-// A vintage every ten years, up to 2020.
-fn decades(positions: [F64], uncertainty: vintages.Uncertainty = 1.0) -> List<Vintage> {
-  List.filled_by(positions.size, at => {
-    Vintage { year: 2020 - 10 * (positions.size - 1 - at), position: positions[at], uncertainty }
-  })
-}
 
 fn fits_of(record: [Vintage]) -> (Fit, List<Fit>) {
   :fitted(chosen, candidates) = selection.analyze(record).outcome else panic("it should be fitted")
