@@ -1,44 +1,30 @@
 // These tests run the real main on a simulated machine.
 import random
-import server/scenarios { CommandResult, read_file, run_command, write_file }
-
-const header = "transect,year,position,uncertainty\n"
-
-const output_header = "transect,vintages,first_year,last_year,model,mean_rate,mean_rate_se,"
-  + "latest_rate,latest_rate_se,acceleration,acceleration_se,chi_square,linear_rate,linear_rate_se,"
-  + "aicc_linear,aicc_accelerating,aicc_saturating,note\n"
-
-// A vintage every ten years from 1980, each with an uncertainty of 2.
-fn decades(name: Str, positions: [F64]) -> Text {
-  List.filled_by(positions.size, at => "{name},{1980 + 10 * at},{positions[at]},2\n").join("")
+import server/scenarios { CommandResult, run_command, write_file }
+import ./end_to_end/shores { bluff, decade_rows, groin, surveys }
+import ./end_to_end/tool { expect_rows, header, output_header, with_tool }
+import ./end_to_end/wording {
+  already_level, far_horizon, no_acceleration, out_of_reach, poor_fit, poorly_known, slowing_down,
+  turned_around,
 }
 
-fn with_tool(scene: fn()) {
-  file = header + decades("a", [101.0, 89.0, 79.0, 71.0])
-  scenarios.run(main, autostart: false, files: [("in.csv", file)], scene)
-}
-
-fn expect_rows(rows: Str, expected: Str) {
-  with_tool(() => {
-    expect run_command("", input: header + rows)
-      == CommandResult { stdout: output_header + expected }
-  })
-}
-
-const line_row = "a,4,1980,2010,linear,-1.000000,0.089443,-1.000000,0.089443,0.000000,,1.000000,"
+const line_row = "a,4,1990,2020,linear,-1.000000,0.089443,-1.000000,0.089443,0.000000,,1.000000,"
   + "-1.000000,0.089443,17.000000,,,\n"
 
 test "a file and standard input give the same" with scenarios {
+  input = header + decade_rows("a", [101.0, 89.0, 79.0, 71.0], 2.0)
   with_tool(() => {
+    write_file("in.csv", input)
     expected = CommandResult { stdout: output_header + line_row }
     expect run_command("in.csv") == expected
-    expect run_command("-", input: read_file("in.csv") else panic("it was written")) == expected
+    expect run_command("-", input: input) == expected
   })
 }
 
 test "a parabola, with every model's AICc" with scenarios {
   expect_rows(
-    decades("b", [100.0, 96.0, 84.0, 64.0, 36.0]),
+    "",
+    decade_rows("b", [100.0, 96.0, 84.0, 64.0, 36.0], 2.0),
     "b,5,1980,2020,accelerating,-1.600000,0.063246,-3.200000,0.222967,-0.080000,0.010690,0.000000,"
       + "-1.600000,0.273252,66.000000,30.000000,86.000000,\n",
   )
@@ -46,7 +32,8 @@ test "a parabola, with every model's AICc" with scenarios {
 
 test "a jump is flagged, and its zeros have no sign" with scenarios {
   expect_rows(
-    decades("c", [50.0, 19.0, 20.0, 21.0, 20.0]),
+    "",
+    decade_rows("c", [50.0, 19.0, 20.0, 21.0, 20.0], 2.0),
     "c,5,1980,2020,saturating,-0.750000,0.055902,0.000000,,0.000000,,0.500000,"
       + "-0.580000,0.358515,106.400000,62.114286,30.500000,"
       + "already level at the second vintage: the latest rate is not measured\n",
@@ -55,8 +42,8 @@ test "a jump is flagged, and its zeros have no sign" with scenarios {
 
 test "a near jump doesn't pass for a shoreline that's known to be still" with scenarios {
   with_tool(() => {
-    near_jump = decades("d", [50.0, 20.1, 20.0, 20.0, 20.0])
-    gradual = decades("e", [160.0, 80.0, 40.0, 20.0, 10.0])
+    near_jump = decade_rows("d", [50.0, 20.1, 20.0, 20.0, 20.0], 2.0)
+    gradual = decade_rows("e", [160.0, 80.0, 40.0, 20.0, 10.0], 2.0)
     rows = run_command("", input: header + near_jump + gradual).stdout.lines()
     expect rows[1].contains(",saturating,") and rows[1].contains(",0.000000,0.000000,")
     expect rows[1].contains("the latest rate is less sure than its standard error says")
@@ -64,39 +51,25 @@ test "a near jump doesn't pass for a shoreline that's known to be still" with sc
   })
 }
 
-// Eight surveys from 1938 to 2022, each surer than the one before.
-fn surveys(name: Str, positions: [F64; 8]) -> Text {
-  years = [1938, 1955, 1972, 1988, 1998, 2006, 2014, 2022]
-  uncertainties = [10.0, 7.0, 5.0, 4.0, 2.5, 1.5, 1.0, 0.7]
-  List.filled_by(8, at => "{name},{years[at]},{positions[at]},{uncertainties[at]}\n").join("")
-}
-
-const turned_around = "turned around: the latest rate runs against the earlier movement"
-
 test "a retreat that leveled off isn't shown as an advance without a warning" with scenarios {
   expect_rows(
+    "",
     surveys("cove", [279.0, 245.0, 222.0, 204.0, 208.0, 204.0, 204.0, 204.0]),
     "cove,8,1938,2022,accelerating,-0.811787,0.083291,0.217407,0.095406,0.024505,0.003586,"
       + "4.885759,-0.346311,0.140564,57.988253,16.885759,17.057080,{turned_around}\n",
   )
 }
 
-const slowing_down = "slowing down: the latest rate is smaller than the mean rate"
-
-// A vintage every ten years from 1970 to 2020, each with an uncertainty of 1.
-fn since_1970(name: Str, positions: [F64; 6]) -> Text {
-  List.filled_by(6, at => "{name},{1970 + 10 * at},{positions[at]},1\n").join("")
-}
-
 test "each way that a parabola bends, with the line's error from the line's own scatter"
     with scenarios {
   expect_rows(
-    since_1970("slowing", [200.0, 178.0, 160.0, 146.0, 136.0, 130.0])
-      + since_1970("building", [130.0, 152.0, 170.0, 184.0, 194.0, 200.0])
-      + since_1970("stopped", [150.0, 132.0, 118.0, 108.0, 102.0, 100.0])
-      + since_1970("back", [100.0, 116.0, 124.0, 124.0, 116.0, 100.0])
-      + since_1970("early", [100.0, 106.0, 106.0, 100.0, 88.0, 70.0])
-      + since_1970("faster", [200.0, 194.0, 184.0, 170.0, 152.0, 130.0]),
+    "",
+    decade_rows("slowing", [200.0, 178.0, 160.0, 146.0, 136.0, 130.0])
+      + decade_rows("building", [130.0, 152.0, 170.0, 184.0, 194.0, 200.0])
+      + decade_rows("stopped", [150.0, 132.0, 118.0, 108.0, 102.0, 100.0])
+      + decade_rows("back", [100.0, 116.0, 124.0, 124.0, 116.0, 100.0])
+      + decade_rows("early", [100.0, 106.0, 106.0, 100.0, 88.0, 70.0])
+      + decade_rows("faster", [200.0, 194.0, 184.0, 170.0, 152.0, 130.0]),
     "slowing,6,1970,2020,accelerating,-1.400000,0.023905,-0.400000,0.085252,0.040000,0.003273,"
       + "0.000000,-1.400000,0.146059,157.333333,18.000000,20.264614,{slowing_down}\n"
       + "building,6,1970,2020,accelerating,1.400000,0.023905,0.400000,0.085252,-0.040000,0.003273,"
@@ -131,15 +104,14 @@ test "an accelerating row's note goes by its printed rates" with scenarios {
   })
 
   with_tool(() => {
-    row = run_command("", input: header + decades("p", positions)).stdout.lines()[1]
+    row = run_command("", input: header + decade_rows("p", positions, 2.0)).stdout.lines()[1]
     expect row.contains(",accelerating,") and row.ends_with(",{note}")
   })
 }
 
-const poor_fit = "poor fit: the positions scatter far more than their uncertainties allow"
-
 test "a beach that swings doesn't get the standard errors of a perfect fit" with scenarios {
   expect_rows(
+    "",
     surveys("beach", [202.0, 186.0, 174.0, 174.0, 154.0, 165.0, 167.0, 159.0]),
     "beach,8,1938,2022,linear,-0.320566,0.145285,-0.320566,0.145285,0.000000,,55.111807,"
       + "-0.320566,0.145285,61.511807,66.528808,65.961461,{poor_fit}\n",
@@ -148,9 +120,10 @@ test "a beach that swings doesn't get the standard errors of a perfect fit" with
 
 test "an error is never narrowed, and a fit is only poor if it's over the limit" with scenarios {
   expect_rows(
-    since_1970("close", [100.0, 95.0, 90.0, 85.0, 80.0, 75.0])
-      + since_1970("edge", [102.0, 93.0, 90.0, 85.0, 78.0, 77.0])
-      + since_1970("over", [102.1, 92.9, 90.0, 85.0, 77.9, 77.1]),
+    "",
+    decade_rows("close", [100.0, 95.0, 90.0, 85.0, 80.0, 75.0])
+      + decade_rows("edge", [102.0, 93.0, 90.0, 85.0, 78.0, 77.0])
+      + decade_rows("over", [102.1, 92.9, 90.0, 85.0, 77.9, 77.1]),
     "close,6,1970,2020,linear,-0.500000,0.023905,-0.500000,0.023905,0.000000,,"
       + "0.000000,-0.500000,0.023905,8.000000,18.000000,18.000000,\n"
       + "edge,6,1970,2020,linear,-0.500000,0.047809,-0.500000,0.047809,0.000000,,"
@@ -165,43 +138,44 @@ test "a poor fit goes by the printed chi-square" with scenarios {
   (chi_square, printed, note) =
     each((16.0000004, "16.000000", ""), (16.0000006, "16.000001", poor_fit))
   miss = (chi_square / 4.0).sqrt()
-  input = header + since_1970("edge", [miss, -miss, 0.0, 0.0, -miss, miss])
+  input = header + decade_rows("edge", [miss, -miss, 0.0, 0.0, -miss, miss])
   with_tool(() => {
     row = run_command("", input: input).stdout.lines()[1]
     expect row.contains(",,{printed},") and row.ends_with(",{note}")
   })
 }
 
-const poorly_known = "how fast it leveled off is poorly known: "
-  + "the latest rate is less sure than its standard error says"
-
 test "a curve's warning goes by its widened error, and a poor fit is noted last" with scenarios {
   expect_rows(
+    "",
     surveys("swing", [280.0, 230.0, 223.0, 206.0, 197.0, 202.0, 210.0, 209.0])
-      + surveys("groin", [273.0, 237.0, 216.0, 217.0, 208.0, 201.0, 210.0, 203.0]),
+      + surveys("vague", [273.0, 237.0, 216.0, 217.0, 208.0, 201.0, 210.0, 203.0]),
     "swing,8,1938,2022,accelerating,-0.686486,0.209587,0.633287,0.240074,0.031423,0.009023,"
       + "31.659811,-0.089588,0.203810,114.856756,43.659811,61.238135,{turned_around}; {poor_fit}\n"
-      + "groin,8,1938,2022,saturating,-0.800214,0.317644,-0.098124,0.119606,0.003903,0.002687,"
+      + "vague,8,1938,2022,saturating,-0.800214,0.317644,-0.098124,0.119606,0.003903,0.002687,"
       + "42.277429,-0.361026,0.157486,71.156930,60.239334,54.277429,{poorly_known}; {poor_fit}\n",
   )
 }
 
 test "four rows in three years are reported without a fit" with scenarios {
   expect_rows(
-    decades("\"Pier, 007\"", [3.0, 2.0, 1.0]) + "\"Pier, 007\",1990,2.5,1\n",
-    "\"Pier, 007\",3,1980,2000,none,,,,,,,,,,,,,too few distinct years for any model\n",
+    "",
+    decade_rows("\"Pier, 007\"", [3.0, 2.0, 1.0], 2.0) + "\"Pier, 007\",2010,2.5,1\n",
+    "\"Pier, 007\",3,2000,2020,none,,,,,,,,,,,,,too few distinct years for any model\n",
   )
 }
 
-test "no rows give just the header" with scenarios { expect_rows("", "") }
+test "no rows give just the header" with scenarios { expect_rows("", "", "") }
 
 test "a breakdown exits with 1, and the other transects are still reported" with scenarios {
-  input = header + decades("z", [0.0, 1e200, 0.0, 0.0]) + decades("a", [101.0, 89.0, 79.0, 71.0])
+  input = header
+    + decade_rows("z", [0.0, 1e200, 0.0, 0.0], 2.0)
+    + decade_rows("a", [101.0, 89.0, 79.0, 71.0], 2.0)
   with_tool(() => {
     expect run_command("", input: input) == CommandResult {
       exit_code: 1,
       stdout: output_header
-        + "z,4,1980,2010,none,,,,,,,,,,,,,"
+        + "z,4,1990,2020,none,,,,,,,,,,,,,"
         + "the linear fit failed: the numbers are too extreme to calculate with\n"
         + line_row,
       stderr: "retreat-fit: the fit failed for 1 of the transects: see the note column\n",
@@ -215,8 +189,10 @@ fn refusal(message: Str) -> CommandResult {
 
 test "bad input exits with 2, and prints no rates" with scenarios {
   with_tool(() => {
-    expect run_command("", input: header + decades("a", [4.0, 3.0, 2.0, 1.0]) + "b,1990,1,0\n")
-      == refusal("uncertainty: has to be a number above zero, on line 6")
+    expect run_command(
+      "",
+      input: header + decade_rows("a", [4.0, 3.0, 2.0, 1.0], 2.0) + "b,1990,1,0\n",
+    ) == refusal("uncertainty: has to be a number above zero, on line 6")
     expect run_command("gone.csv") == refusal("\"gone.csv\": no such file or folder")
     write_file("latin1.csv", [u8(0xe9)])
     expect run_command("latin1.csv") == refusal("the input isn't UTF-8")
@@ -250,35 +226,16 @@ test "a repeat of a heading that's read is refused by name" with scenarios {
 
 test "a second file is refused, and not ignored" with scenarios {
   with_tool(() => {
+    write_file("in.csv", header + bluff)
     expect run_command("in.csv in.csv")
       == refusal("too many arguments for [FILE]: expected at most 1 (see --help)")
   })
 }
 
-const line_columns =
-  "projected_position,projected_position_se,setback_position,setback_distance,setback_from"
-
-// The rows are given as a file, and then on standard input.
-fn expect_output(options: Str, rows: Str, stdout: Str) {
-  result = CommandResult { stdout }
-  with_tool(() => {
-    write_file("shorelines.csv", header + rows)
-    expect run_command("{options} shorelines.csv") == result
-    expect run_command(options, input: header + rows) == result
-  })
-}
-
-fn expect_lines(options: Str, rows: Str, expected: Str) {
-  expect_output(options, rows, output_header.replace("note", "{line_columns},note") + expected)
-}
-
-const no_acceleration = "no acceleration allowed for: the record has too few years"
-
 test "a line for each model, and none without a fit" with scenarios {
-  expect_lines(
+  expect_rows(
     "--horizon 2070 --baseline land",
-    "bluff,1938,212.4,7.5\nbluff,1955,207.9,5\nbluff,1972,196.1,4\nbluff,1988,181.0,3\n"
-      + "bluff,2004,159.8,1.5\nbluff,2021,132.3,0.5\n"
+    bluff
       + "groin,1955,148.0,5\ngroin,1972,112.5,4\ngroin,1988,101.2,3\ngroin,2004,94.6,1.5\n"
       + "groin,2012,94.1,1\ngroin,2021,93.0,0.5\n"
       + "spit,1955,96.3,5\nspit,1988,81.5,3\nspit,2004,72.0,1.5\nspit,2004,74.1,3\n"
@@ -298,7 +255,7 @@ test "a line for each model, and none without a fit" with scenarios {
 }
 
 test "with the baseline at sea, larger positions are landward" with scenarios {
-  expect_lines(
+  expect_rows(
     "--horizon 2070 --baseline sea",
     "bluff,1938,287.6,7.5\nbluff,1955,292.1,5\nbluff,1972,303.9,4\nbluff,1988,319.0,3\n"
       + "bluff,2004,340.2,1.5\nbluff,2021,367.7,0.5\n"
@@ -320,7 +277,7 @@ test "with the baseline at sea, larger positions are landward" with scenarios {
 
 test "a model up to 6 behind in AICc can set the line, and one just past that can't"
     with scenarios {
-  expect_lines(
+  expect_rows(
     "--horizon 2072 --baseline land",
     "creep,1938,200,10\ncreep,1955,194,7\ncreep,1972,187,5\ncreep,1988,179,4\n"
       + "creep,1998,173,2.5\ncreep,2006,168,1.5\ncreep,2014,163,1\ncreep,2022,157,0.7\n"
@@ -341,7 +298,7 @@ test "a model up to 6 behind in AICc can set the line, and one just past that ca
 }
 
 test "a line counts on neither a retreat turning back nor land yet to be gained" with scenarios {
-  expect_lines(
+  expect_rows(
     "--horizon 2060 --baseline land",
     "cove,1938,279,10\ncove,1955,245,7\ncove,1972,222,5\ncove,1988,204,4\ncove,1998,208,2.5\n"
       + "cove,2006,204,1.5\ncove,2014,204,1\ncove,2022,204,0.7\n"
@@ -371,11 +328,8 @@ test "a line counts on neither a retreat turning back nor land yet to be gained"
   )
 }
 
-const already_level = "already level at the second vintage: the latest rate is not measured"
-const far_horizon = "far horizon: it is further ahead than the record is long"
-
 test "a far horizon is noted after the latest rate's note, and before a poor fit" with scenarios {
-  expect_lines(
+  expect_rows(
     "--horizon 2107 --baseline land",
     "jump,1970,160,1\njump,1980,99,1\njump,1990,101,1\njump,2000,100,1\njump,2010,101,1\n"
       + "jump,2020,100,1\n"
@@ -394,10 +348,8 @@ test "a far horizon is noted after the latest rate's note, and before a poor fit
   )
 }
 
-const out_of_reach = "no projection: the horizon is not within the 200 years from the last vintage"
-
 test "a horizon before the last vintage, or over 200 years after it, gives no line" with scenarios {
-  expect_lines(
+  expect_rows(
     "--horizon 2020 --baseline land",
     "after,1990,100,1\nafter,2000,95,1\nafter,2010,90,1\nafter,2021,84.5,1\n"
       + "same,1990,100,1\nsame,2000,95,1\nsame,2010,90,1\nsame,2020,85,1\n"
@@ -439,10 +391,10 @@ test "a line that overflows is only noted, and a failed fit is as it was" with s
       ",16.000000,,,,,,,,no projection: the numbers are too large\n"
     )
 
-    failed = run_command(options, input: header + decades("z", [0.0, 1e200, 0.0, 0.0]))
+    failed = run_command(options, input: header + decade_rows("z", [0.0, 1e200, 0.0, 0.0], 2.0))
     expect failed.exit_code == 1
     expect failed.stdout.lines()[1]
-      == "z,4,1980,2010,none,,,,,,,,,,,,,,,,,,"
+      == "z,4,1990,2020,none,,,,,,,,,,,,,,,,,,"
         + "the linear fit failed: the numbers are too extreme to calculate with"
   })
 }
@@ -473,33 +425,27 @@ test "the help gives every option" with scenarios {
   })
 }
 
-const groin = "groin,1938,386.0,10\ngroin,1955,348.5,7\ngroin,1972,317.2,5\ngroin,1979,302.6,4\n"
-  + "groin,1980,299.1,4\ngroin,1988,297.9,4\ngroin,1998,292.0,2.5\ngroin,2006,290.1,1.5\n"
-  + "groin,2014,286.2,1\ngroin,2022,283.3,0.7\n"
-
-const bluff = "bluff,1938,150.0,10\nbluff,1972,171.0,5\nbluff,1984,176.2,2\nbluff,1992,171.1,2\n"
-  + "bluff,2000,163.9,1.5\nbluff,2008,152.6,1\nbluff,2015,141.3,1\nbluff,2022,127.4,0.5\n"
+const headland =
+  "headland,1938,150.0,10\nheadland,1972,171.0,5\nheadland,1984,176.2,2\nheadland,1992,171.1,2\n"
+    + "headland,2000,163.9,1.5\nheadland,2008,152.6,1\nheadland,2015,141.3,1\nheadland,2022,127.4,0.5\n"
 
 const groin_since_1980 = "groin,6,1980,2022,linear,-0.393943,0.057406,-0.393943,0.057406,0.000000,,"
   + "0.385780,-0.393943,0.057406,8.385780,18.384169,18.385780,"
 
-const bluff_since_1980 = "bluff,6,1984,2022,accelerating,-1.285164,0.046968,-2.126605,0.104302,"
-  + "-0.044286,0.006626,0.154196,-1.475637,0.124990,52.830594,18.154196,62.830594,"
-
-fn expect_rows_with(options: Str, rows: Str, expected: Str) {
-  expect_output(options, rows, output_header + expected)
-}
+const headland_since_1980 =
+  "headland,6,1984,2022,accelerating,-1.285164,0.046968,-2.126605,0.104302,"
+    + "-0.044286,0.006626,0.154196,-1.475637,0.124990,52.830594,18.154196,62.830594,"
 
 test "only the rows of the year given and later are fitted" with scenarios {
-  expect_rows_with("--since 1980", groin + bluff, "{groin_since_1980}\n{bluff_since_1980}\n")
+  expect_rows("--since 1980", groin + headland, "{groin_since_1980}\n{headland_since_1980}\n")
 }
 
 test "the line, and whether its horizon is far, go by the rows that are kept" with scenarios {
-  expect_lines(
+  expect_rows(
     "--since 1980 --horizon 2062 --baseline land",
-    groin + bluff,
+    groin + headland,
     "{groin_since_1980}267.509750,2.706581,262.096588,21.203412,linear,{no_acceleration}\n"
-      + "{bluff_since_1980}6.907727,9.536880,-12.166034,139.566034,accelerating,{far_horizon}\n",
+      + "{headland_since_1980}6.907727,9.536880,-12.166034,139.566034,accelerating,{far_horizon}\n",
   )
 }
 
@@ -509,7 +455,7 @@ const four_and_three = "four,1950,90.0,6\nfour,1970,84.0,5\nfour,1990,71.5,3\nfo
   + "three,2010,43.1,1\nthree,2020,41.0,1\n"
 
 test "years that are left out don't count toward a model's minimum" with scenarios {
-  expect_rows_with(
+  expect_rows(
     "--since 1990",
     four_and_three,
     "four,4,1990,2020,linear,-0.483358,0.079645,-0.483358,0.079645,0.000000,,0.404104,"
@@ -519,7 +465,7 @@ test "years that are left out don't count toward a model's minimum" with scenari
 }
 
 test "a year that no row is before changes nothing" with scenarios {
-  expect_rows_with(
+  expect_rows(
     each("", "--since 1950", "--since 0", "--since -500"),
     four_and_three,
     "four,6,1950,2020,linear,-0.491775,0.054900,-0.491775,0.054900,0.000000,,0.696298,"
@@ -530,7 +476,7 @@ test "a year that no row is before changes nothing" with scenarios {
 }
 
 test "old rows are left out wherever they stand, and a wild one fails no fit" with scenarios {
-  expect_rows_with(
+  expect_rows(
     "--since 1995",
     "fill,2012,208.3,1\nfill,1995,224.0,2\nspit,2020,65.2,0.5\nfill,1994,161.0,2\n"
       + "spit,1850,1e20,1\nfill,2021,199.4,0.5\nspit,1995,77.0,2\nfill,1995,227.0,4\n"
@@ -545,13 +491,13 @@ test "old rows are left out wherever they stand, and a wild one fails no fit" wi
 const abandoned = "old,1940,9,1\nold,1950,8,1\nold,1960,7,1\nold,1979,5,1\n"
 
 test "a transect with no row left is still reported, with no years and no line" with scenarios {
-  expect_rows_with(
+  expect_rows(
     "--since 1980",
     abandoned + groin,
     "old,0,,,none,,,,,,,,,,,,,too few distinct years for any model\n{groin_since_1980}\n",
   )
 
-  expect_lines(
+  expect_rows(
     "--since 1980 --horizon 2062 --baseline land",
     abandoned,
     "old,0,,,none,,,,,,,,,,,,,,,,,,too few distinct years for any model\n",
@@ -559,10 +505,10 @@ test "a transect with no row left is still reported, with no years and no line" 
 }
 
 test "a row that's left out still gives its transect its place" with scenarios {
-  expect_rows_with(
+  expect_rows(
     "--since 1980",
-    "bluff,1900,140,20\n" + groin + bluff,
-    "{bluff_since_1980}\n{groin_since_1980}\n",
+    "headland,1900,140,20\n" + groin + headland,
+    "{headland_since_1980}\n{groin_since_1980}\n",
   )
 }
 
@@ -589,12 +535,13 @@ test "a missing or bad year to fit from is refused by name" with scenarios {
   )
 
   with_tool(() => {
+    write_file("in.csv", header + groin)
     expect run_command(options, input: header + groin) == refusal("{message} (see --help)")
   })
 }
 
 test "of two years to fit from, the last counts" with scenarios {
-  expect_rows_with("--since {each(1950, 2010)} --since 1980", groin, "{groin_since_1980}\n")
+  expect_rows("--since {each(1950, 2010)} --since 1980", groin, "{groin_since_1980}\n")
 }
 
 type Name = north | south
@@ -659,7 +606,7 @@ test "fitting from a year on is like trimming the file, but loses and moves no t
 }
 
 test "a linear row says so when the accelerating model has no part in its line" with scenarios {
-  expect_lines(
+  expect_rows(
     "--horizon 2070 --baseline land",
     "five,1955,200,5\nfive,1972,189.5,4\nfive,1988,175.9,3\nfive,2004,158.7,1.5\n"
       + "five,2021,136.5,0.5\n"
@@ -694,14 +641,10 @@ test "a linear row says so when the accelerating model has no part in its line" 
   )
 }
 
-// The example survey's first transect, which is speeding up.
-const example_bluff = "bluff,1938,212.4,7.5\nbluff,1955,207.9,5\nbluff,1972,196.1,4\n"
-  + "bluff,1988,181.0,3\nbluff,2004,159.8,1.5\nbluff,2021,132.3,0.5\n"
-
 test "a year to fit from doesn't quietly take the acceleration out of a line" with scenarios {
-  expect_lines(
+  expect_rows(
     "--since 1960 --horizon 2070 --baseline land",
-    example_bluff + "three,1955,44,5\nthree,1988,40.2,3\nthree,2004,37.7,1.5\nthree,2021,31,0.5\n",
+    bluff + "three,1955,44,5\nthree,1988,40.2,3\nthree,2004,37.7,1.5\nthree,2021,31,0.5\n",
     "bluff,4,1972,2021,linear,-1.448982,0.097795,-1.448982,0.097795,0.000000,,6.796541,"
       + "-1.448982,0.097795,22.796541,,,"
       + "61.499651,5.166197,51.167256,81.132744,linear,{no_acceleration}\n"
@@ -710,7 +653,7 @@ test "a year to fit from doesn't quietly take the acceleration out of a line" wi
 }
 
 test "a capital letter doesn't cost a transect its latest survey" with scenarios {
-  input = header + example_bluff.replace("bluff,2021", "Bluff,2021")
+  input = header + bluff.replace("bluff,2021", "Bluff,2021")
   with_tool(() => {
     expect run_command("--horizon 2070 --baseline land", input: input)
       == refusal("transect: looks like the name on line 2 but is typed differently, on line 7")
@@ -719,7 +662,7 @@ test "a capital letter doesn't cost a transect its latest survey" with scenarios
 
 test "a control character doesn't cost a transect its latest survey" with scenarios {
   control = each("\u{7f}", "\u{0}", "\u{1}", "\u{1b}", "\u{1f}", "\u{81}")
-  input = header + example_bluff.replace("bluff,2021", "bluff{control},2021")
+  input = header + bluff.replace("bluff,2021", "bluff{control},2021")
   with_tool(() => {
     expect run_command("", input: input)
       == refusal("transect: looks like the name on line 2 but is typed differently, on line 7")
@@ -727,7 +670,7 @@ test "a control character doesn't cost a transect its latest survey" with scenar
 }
 
 test "a two-digit year isn't fitted as an ancient one, or left out as one" with scenarios {
-  input = header + example_bluff.replace("2021", "21")
+  input = header + bluff.replace("2021", "21")
   with_tool(() => {
     expect run_command(each("", "--since 1950"), input: input)
       == refusal("year: has to be from 1000 to 9999, on line 7")
@@ -736,6 +679,7 @@ test "a two-digit year isn't fitted as an ancient one, or left out as one" with 
 
 test "a row's year may be 1000 or 9999, but not 10000" with scenarios {
   expect_rows(
+    "",
     "North Spit,1990,100,1\nNorth Spit,2000,95,1\nNorth Spit,2010,90,1\nNorth Spit,2020,85,1\n"
       + "NorthSpit,1000,5,1\nNorthSpit,9999,4,1\n",
     "North Spit,4,1990,2020,linear,-0.500000,0.044721,-0.500000,0.044721,0.000000,,0.000000,"
@@ -750,7 +694,7 @@ test "a row's year may be 1000 or 9999, but not 10000" with scenarios {
 }
 
 test "a nearly exact survey doesn't turn a jump into a curve" with scenarios {
-  expect_lines(
+  expect_rows(
     "--horizon 2070 --baseline land",
     "a,1933,999.8,2\na,1939,938.6,{each("1e-9", "1e-10")}\na,1955,929.9,7\na,2006,936.5,5\n"
       + "a,2008,953.8,5\n",
