@@ -16,6 +16,17 @@ test "a file and standard input give the same" with scenarios {
   })
 }
 
+test "a spreadsheet's export is fitted, with its blank rows and quoted line breaks" with scenarios {
+  input = "\u{feff},,\r\nYear, Source,UNCERTAINTY,Position,Transect\r\n"
+    + "1990,photo,2,101,\"Pier, north\"\r\n,,,,\r\n"
+    + " 2000 ,\"map\r\nsheet 2\",2,89,\"Pier, north\"\r\n\r\n"
+    + "2010,photo,2,79,\"Pier, north\"\r\n2020,lidar,2,7.1e1,\"Pier, north\"\r\n"
+  with_tool(() => {
+    expect run_command("-", input: input)
+      == CommandResult { stdout: output_header + line_row.replace("a,4,", "\"Pier, north\",4,") }
+  })
+}
+
 test "a joined table is fitted, though it repeats headings that aren't read" with scenarios {
   input = "id,transect,year,position,uncertainty,source,ID,source\n"
     + "1,spit,1955,96.3,5,photo,1,lidar\n"

@@ -1,9 +1,10 @@
 // Setback lines, and the notes on them.
-import server/scenarios { run_command }
+import server/scenarios { CommandResult, run_command }
 import ./shores { bluff, decade_rows, surveys }
-import ./tool { expect_rows, header, with_tool }
+import ./tool { expect_rows, header, horizon_header, with_tool }
 import ./wording {
-  already_level, far_horizon, no_acceleration, out_of_reach, poor_fit, slowing_down, turned_around,
+  already_level, far_horizon, no_acceleration, out_of_reach, poor_fit, poorly_known, slowing_down,
+  turned_around,
 }
 
 test "a line for each model, and none without a fit" with scenarios {
@@ -68,6 +69,47 @@ test "a model up to 6 behind in AICc can set the line, and one just past that ca
       + "out,6,1950,2020,linear,-0.500000,0.016330,-0.500000,0.016330,0.000000,,3.920400,"
       + "-0.500000,0.016330,11.920400,18.000000,21.920400,"
       + "39.000000,1.478197,36.043606,27.966394,linear,{no_acceleration}\n",
+  )
+}
+
+test "a parabola that contends can set the line, whichever model is chosen" with scenarios {
+  expect_rows(
+    "--horizon 2060 --baseline land",
+    decade_rows("level", [96.0, 100.2, 99.9, 100.1, 100.0, 100.1, 100.3])
+      + decade_rows("gaining", [100.0, 104.0, 107.0, 109.0, 111.0, 112.0, 113.0], 1.5)
+      + decade_rows("steady", [100.0, 96.0, 91.0, 85.0, 80.0, 74.0, 67.0], 1.5)
+      + surveys("vague", [273.0, 237.0, 216.0, 217.0, 208.0, 201.0, 210.0, 203.0]),
+    "level,7,1960,2020,saturating,0.068333,0.018002,0.000000,,0.000000,,"
+      + "0.100000,0.045714,0.024867,15.657143,18.538571,14.100000,"
+      + "100.100000,0.408248,81.887088,18.412912,accelerating,{already_level}\n"
+      + "gaining,7,1960,2020,linear,0.210714,0.028347,0.210714,0.028347,0.000000,,"
+      + "3.412698,0.210714,0.028347,10.412698,14.105820,14.029241,"
+      + "122.750000,2.063717,94.060084,18.939916,accelerating,\n"
+      + "steady,7,1960,2020,linear,-0.550000,0.028347,-0.550000,0.028347,0.000000,,"
+      + "1.968254,-0.550000,0.028347,8.968254,14.253968,15.968254,"
+      + "46.214286,2.063717,21.274370,45.725630,accelerating,\n"
+      + "vague,8,1938,2022,saturating,-0.800214,0.317644,-0.098124,0.119606,0.003903,0.002687,"
+      + "42.277429,-0.361026,0.157486,71.156930,60.239334,54.277429,"
+      + "202.337135,4.107396,174.130606,28.869394,accelerating,{poorly_known}; {poor_fit}\n",
+  )
+}
+
+test "a saturating fit can set the line as a jump or a curve, but not as a straight line"
+    with scenarios {
+  expect_rows(
+    "--horizon 2030 --baseline land",
+    decade_rows("jump", [102.0, 99.0, 100.0, 100.0, 101.0, 100.0, 102.0, 102.0])
+      + decade_rows("curve", [100.0, 102.0, 101.0, 99.0, 100.0, 99.0, 99.0, 102.0])
+      + decade_rows("straight", [100.0, 96.0, 91.0, 85.0, 80.0, 74.0, 68.0, 61.0]),
+    "jump,8,1950,2020,linear,0.019048,0.017791,0.019048,0.017791,0.000000,,"
+      + "7.976190,0.019048,0.017791,14.376190,16.547619,19.714286,"
+      + "101.607143,0.898396,99.632476,2.367524,saturating,\n"
+      + "curve,8,1950,2020,linear,-0.007143,0.021162,-0.007143,0.021162,0.000000,,"
+      + "11.285714,-0.007143,0.021162,17.685714,20.904762,22.927928,"
+      + "99.928571,1.068647,97.537480,4.462520,saturating,\n"
+      + "straight,8,1950,2020,linear,-0.558333,0.015430,-0.558333,0.015430,0.000000,,"
+      + "5.583333,-0.558333,0.015430,11.983333,12.577381,17.583333,"
+      + "56.750000,0.779194,51.370425,9.629575,accelerating,\n",
   )
 }
 
@@ -206,5 +248,23 @@ test "a line that overflows is only noted, and a failed fit is as it was" with s
     expect failed.stdout.lines()[1]
       == "z,4,1990,2020,none,,,,,,,,,,,,,,,,,,"
         + "the linear fit failed: the numbers are too extreme to calculate with"
+  })
+}
+
+test "a failed fit doesn't cost the other transects their lines" with scenarios {
+  input = header
+    + "wild,1990,100,1\nwild,2000,95,1\nwild,2010,3.4e38,1\nwild,2020,85,1\n"
+    + decade_rows("spit", [100.0, 95.0, 90.0, 85.0])
+  with_tool(() => {
+    expect run_command("--horizon 2040 --baseline land", input: input) == CommandResult {
+      exit_code: 1,
+      stdout: horizon_header
+        + "wild,4,1990,2020,none,,,,,,,,,,,,,,,,,,"
+        + "the linear fit failed: the numbers are too extreme to calculate with\n"
+        + "spit,4,1990,2020,linear,-0.500000,0.044721,-0.500000,0.044721,0.000000,,0.000000,"
+        + "-0.500000,0.044721,16.000000,,,"
+        + "75.000000,1.643168,71.713665,13.286335,linear,{no_acceleration}\n",
+      stderr: "retreat-fit: the fit failed for 1 of the transects: see the note column\n",
+    }
   })
 }

@@ -19,6 +19,13 @@ test "bad input exits with 2, and prints no rates" with scenarios {
   })
 }
 
+test "a missing column is refused by name" with scenarios {
+  with_tool(() => {
+    expect run_command("", input: "transect,year,position\na,1990,100\n")
+      == refusal("the header has no column called uncertainty")
+  })
+}
+
 test "a repeat of a heading that's read is refused by name" with scenarios {
   with_tool(() => {
     expect run_command(
@@ -57,6 +64,14 @@ test "a capital letter doesn't cost a transect its latest survey" with scenarios
   with_tool(() => {
     expect run_command("--horizon 2070 --baseline land", input: input)
       == refusal("transect: looks like the name on line 2 but is typed differently, on line 7")
+  })
+}
+
+test "a name in Turkish capitals is refused on its own line, after blank rows" with scenarios {
+  input = header + "Kıyı,1990,100,1\nKiyi,1990,80,1\n,,,\n\nKIYI,2000,95,1\n"
+  with_tool(() => {
+    expect run_command("", input: input)
+      == refusal("transect: looks like the name on line 3 but is typed differently, on line 6")
   })
 }
 

@@ -106,3 +106,14 @@ test "a year to fit from doesn't quietly take the acceleration out of a line" wi
 test "of two years to fit from, the last counts" with scenarios {
   expect_rows("--since {each(1950, 2010)} --since 1980", groin, "{groin_since_1980}\n")
 }
+
+test "the last of each repeated option counts, with the others in between" with scenarios {
+  expect_rows(
+    "--since 1900 --baseline land --horizon 2030 --since 1980 --baseline sea",
+    abandoned + "new,1970,60,1\nnew,1980,50,1\nnew,1990,54,1\nnew,2000,60,1\nnew,2010,63,1\n",
+    "old,0,,,none,,,,,,,,,,,,,,,,,,too few distinct years for any model\n"
+      + "new,4,1980,2010,linear,0.450000,0.044721,0.450000,0.044721,0.000000,,"
+      + "1.500000,0.450000,0.044721,17.500000,,,"
+      + "72.500000,1.643168,75.786335,12.786335,linear,{no_acceleration}\n",
+  )
+}
