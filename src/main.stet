@@ -6,6 +6,7 @@ import cli
 import error
 import io
 import system
+import ./grouping
 import ./report { Transect }
 import ./selection
 import ./setback { Baseline, Horizon }
@@ -44,25 +45,25 @@ fn analyze_all(rows: [survey.Row], since: Int?) -> List<Transect> {
     any row in rows { row.transect == transect.name }
   }
 
-  claim result.map(transect => transect.name) == survey.names_in(rows)
+  claim result.map(transect => transect.name) == grouping.names_in(rows)
   claim every transect in result {
-    own = survey.kept_entries(rows, transect.name, since)
+    own = grouping.kept_entries(rows, transect.name, since)
     identical(transect.analysis, selection.analyze(own))
       and selection.is_analysis_of(transect.analysis, own)
   }
 
-  survey.by_transect(rows, since)
+  grouping.by_transect(rows, since)
     .map((name, entries) => { Transect { name, analysis: selection.analyze(entries) } })
 }
 
 // The report is made from these transects, and nothing else of the rows reaches it.
 pub proof fn old_measurements_are_ignored(a: [survey.Row], b: [survey.Row], since: Int) {
-  require survey.differ_only_before(a, b, since)
+  require grouping.differ_only_before(a, b, since)
   claim if analyze_all(a, since) returns first and analyze_all(b, since) returns second {
     identical(first, second)
   }
 
-  survey.old_measurements_are_ignored(a, b, since)
+  grouping.old_measurements_are_ignored(a, b, since)
 }
 
 pub proof fn early_year_changes_nothing(rows: [survey.Row], since: Int) {
@@ -71,7 +72,7 @@ pub proof fn early_year_changes_nothing(rows: [survey.Row], since: Int) {
     identical(cut, whole)
   }
 
-  survey.early_year_changes_nothing(rows, since)
+  grouping.early_year_changes_nothing(rows, since)
 }
 
 fn complain(exit_code: u8, message: Str) -> u8 {
