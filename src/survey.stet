@@ -1,7 +1,7 @@
 // Reads the table of shoreline positions.
 import csv
-import unicode
 import ./fits { Finite }
+import ./spellings { Casing, Spellings, appearance }
 import ./vintages { Uncertainty }
 
 type Name = Text where not it.is_blank(), "can't be blank"
@@ -21,35 +21,6 @@ pub data RepeatedColumn { name: Text }
 
 RepeatedColumn is Shown {
   fn text(self) -> LogLine { "the header has more than one column called {@name}" }
-}
-
-// The first row that has a name with a given appearance.
-data Spelling { name: Text, line: Int }
-
-pub data LookAlikeName { line: Int, first_line: Int }
-
-LookAlikeName is Shown {
-  fn text(self) -> LogLine {
-    "transect: looks like the name on line {@first_line} but is typed differently, on line {@line}"
-  }
-}
-
-fn is_invisible(c: Char) -> Bool {
-  unicode.is_default_ignorable(c) or (unicode.category(c) == :control and not c.is_space())
-}
-
-// The capital of i is usually I. In Turkish it's İ, and I is the capital of ı.
-type Casing = usual | turkish
-
-// Names have the same appearance if they differ only in case, in invisible characters, in the kind
-// or amount of white space, or in whether an accent is a character of its own.
-fn appearance(name: Str, casing: Casing) -> Text {
-  visible = Text.from_chars(name.char_list().filter(c => not is_invisible(c)))
-  spaced = unicode.words(visible).join(" ")
-  unicode.name_key(match casing {
-    :usual => spaced
-    :turkish => unicode.nfc(spaced).replace("İ", "i").replace("I", "ı")
-  })
 }
 
 // Turns each row of blank cells into empty lines, so that later rows keep their line numbers. A
@@ -116,26 +87,12 @@ pub fn read_rows(text: Str) -> List<Row> {
     if not reader.names.has(name) { fail MissingColumn { name } }
   }
 
-  var names = Set<Text>(), spellings = Map<(Casing, Text), Spelling>()
+  var seen = Spellings.new()
   while reader.next() {
-    invariant every row in rows { names.has(row.transect) }
-    invariant every name in names {
-      every casing: Casing {
-        spellings.get((casing, appearance(name, casing)))?.name == name
-      }
-    }
+    invariant every row in rows { seen.names.has(row.transect) }
 
     row = reader.decode<Row>(csv.RecordOptions { trim_cells: true })
-    if names.add(row.transect) {
-      spelling = Spelling { name: row.transect, line: reader.line }
-      for casing in Casing.all {
-        first = spellings.get_or_insert((casing, appearance(spelling.name, casing)), spelling)
-        if first.name != spelling.name {
-          fail LookAlikeName { line: spelling.line, first_line: first.line }
-        }
-      }
-    }
-
+    seen.add(row.transect, reader.line)
     rows.push(row)
   }
 
