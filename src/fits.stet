@@ -32,7 +32,8 @@ pub data Fit {
 const max_dynamic_range = 1e12
 
 // The same limit for time, in years. It's the square root of that one, since a parabola squares
-// time.
+// time. No file reaches it, as a row's year is from 1000 to 9999. It keeps a fit right without that
+// rule.
 const max_span = 1e6
 
 pub fn qualifies(model: Model, distinct_years: Size) -> Bool {

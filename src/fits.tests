@@ -132,6 +132,7 @@ test "numbers that an F64 can't resolve are a breakdown" {
   expect fit(model, decades([0.0; 5], 5e-324)) fails :out_of_range
   expect fit(model, decades([-1e308, 1e308, 0.0, 0.0, 0.0], 1e308)) fails :out_of_range
 
+  // No file can give this year.
   var ancient = decades([1.0, 2.0, 3.0, 4.0, 5.0], 2.0)
   ancient[0].year = Int.min_value()
   expect fit(model, ancient) fails :out_of_range
@@ -149,6 +150,7 @@ test "a position may be up to 1e12 of the smallest uncertainty from the first, o
   expect fit(model, record) fails :out_of_range
 }
 
+// A file's years span under 9,000, so only another caller could reach this limit.
 test "the years may span up to a million" {
   var record = decades([1.0, 2.0, 3.0, 4.0], 2.0)
   record[0].year = record[3].year - 1_000_000
@@ -184,6 +186,7 @@ test "a line through uneven years and uncertainties is the textbook regression" 
 }
 
 // With no weight on the far year, the fit has to be the curve that the other six are exactly on.
+// Most of these years are further off than a file's can be.
 test "however far off one year is, a fit is right or it's a breakdown" (seed: Int) {
   var rng = random.new(seed)
   (model, curve) = each(

@@ -26,7 +26,8 @@ test "a first vintage that's given next to no weight doesn't hide a shoreline th
     and chosen.rates.latest.value.is_near(-(2.0.ln()), 1e-6)
 }
 
-test "a row of placeholders gives a breakdown, and not the wrong rate" {
+// No file can give this, since such a year is refused as it's read.
+test "a vintage of placeholders gives a breakdown, and not the wrong rate" {
   parabola = List.filled_by(6, at => (2000 + at, 100.0 - 2.0 * F64(at * at)))
   placeholders = Vintage { year: 999_999_999, position: 0.0, uncertainty: 3.4e38 }
   expect analyze(entries(parabola) + [placeholders]).outcome is :broke_down(_, :out_of_range)

@@ -43,6 +43,7 @@ test "the horizon may be from 0 to 200 years after the last vintage" {
   ) fails :out_of_reach
 }
 
+// A horizon may be any Int, but no file can give vintages like these.
 test "years at the ends of an Int don't overflow" {
   (first, other_end) =
     each((Int.min_value(), Int.max_value()), (Int.max_value() - 4, Int.min_value()))

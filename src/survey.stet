@@ -5,6 +5,8 @@ import ./spellings { Casing, Spellings, appearance }
 import ./vintages { Uncertainty }
 
 type Name = Text where not it.is_blank(), "can't be blank"
+
+// This catches a year that was typed with two digits. A `Vintage` may have any year.
 type Year = Int where 1000 <= it <= 9999, "has to be from 1000 to 9999"
 
 pub data Row { transect: Name, year: Year, position: Finite, uncertainty: Uncertainty }

@@ -4,6 +4,9 @@
 pub type Uncertainty = F64 where it > 0.0 and it.is_finite(), "has to be a number above zero"
 
 // Where the shoreline was in one year, as a distance from the baseline.
+//
+// A file's years have four digits, but that's a rule of survey.stet's alone. Merging, fitting and
+// projecting don't rely on it, and are tested with any year.
 pub data Vintage { year: Int, position: F64, uncertainty: Uncertainty }
 
 // Averages two entries with weights of 1 / uncertainty². It works with the ratio of the weights,
