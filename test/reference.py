@@ -3,6 +3,8 @@
 
 The plain version shares no method with the program. It uses the textbook form of each curve, the
 normal equations in 80-digit decimals, and a golden-section search for the saturating decay rate.
+
+The same 300 transects are checked every time. Set SEED to check 300 others as well.
 """
 import csv
 import io
@@ -10,181 +12,320 @@ import math
 import os
 import random
 import subprocess
-from collections import Counter
+from dataclasses import dataclass
 from decimal import Decimal, getcontext
+from typing import Callable, NamedTuple
 
 getcontext().prec = 80
 ONE = Decimal(1)
 PARAMETER_COUNTS = {"linear": 2, "accelerating": 3, "saturating": 3}
+
+TOO_FEW_YEARS = "too few distinct years for any model"
+TURNED_AROUND = "turned around: the latest rate runs against the earlier movement"
+SLOWING_DOWN = "slowing down: the latest rate is smaller than the mean rate"
+ALREADY_LEVEL = "already level at the second vintage: the latest rate is not measured"
+POORLY_KNOWN = ("how fast it leveled off is poorly known: "
+                "the latest rate is less sure than its standard error says")
+OUT_OF_REACH = "no projection: the horizon is not within the 200 years from the last vintage"
+FAR_HORIZON = "far horizon: it is further ahead than the record is long"
+NO_ACCELERATION = "no acceleration allowed for: the record has too few years"
+POOR_FIT = "poor fit: the positions scatter far more than their uncertainties allow"
+
+
+# Weighted regression
+
+class Point(NamedTuple):
+    time: Decimal  # in years from the first vintage
+    position: Decimal
+    weight: Decimal
+
+
+class Regression(NamedTuple):
+    coefficients: list
+    covariance: list
+    chi_square: Decimal
 
 
 def dot(a, b):
     return sum(x * y for x, y in zip(a, b))
 
 
-def covariance(points, basis):
-    """Inverts the normal matrix. Each point is (time, position, weight)."""
-    rows = [(basis(t), w) for t, _, w in points]
-    n = len(rows[0][0])
-    m = [[sum(w * r[i] * r[j] for r, w in rows) for j in range(n)]
-         + [Decimal(i == j) for j in range(n)] for i in range(n)]
+def inverse(matrix):
+    n = len(matrix)
+    rows = [row + [Decimal(i == j) for j in range(n)] for i, row in enumerate(matrix)]
     for i in range(n):
-        m[i] = [x / m[i][i] for x in m[i]]
-        m = [row if row is m[i] else [x - row[i] * y for x, y in zip(row, m[i])] for row in m]
-    return [row[n:] for row in m]
+        pivot = [x / rows[i][i] for x in rows[i]]
+        rows = [[x - row[i] * y for x, y in zip(row, pivot)] for row in rows]
+        rows[i] = pivot
+    return [row[n:] for row in rows]
 
 
 def regress(points, basis):
-    sums = [sum(column) for column in zip(*([w * y * x for x in basis(t)] for t, y, w in points))]
-    coefficients = [dot(row, sums) for row in covariance(points, basis)]
-    return coefficients, sum(w * (y - dot(coefficients, basis(t))) ** 2 for t, y, w in points)
+    """Fits a sum of the terms that `basis` gives for each time."""
+    rows = [basis(point.time) for point in points]
+    columns = list(zip(*rows))
+    weighted = [[point.weight * x for point, x in zip(points, column)] for column in columns]
+    covariance = inverse([[dot(a, b) for b in columns] for a in weighted])
+    sums = [dot(column, [point.position for point in points]) for column in weighted]
+    coefficients = [dot(row, sums) for row in covariance]
+    chi_square = sum(point.weight * (point.position - dot(coefficients, row)) ** 2
+                     for point, row in zip(points, rows))
+    return Regression(coefficients, covariance, chi_square)
 
 
-def summary(chi_square, matrix, position, gradient_at, **rates):
-    """Each rate is its value and its gradient, which is None if it has no standard error."""
-    error = lambda gradient: dot(gradient, [dot(r, gradient) for r in matrix]).sqrt()
-    cells = {"chi_square": chi_square, "position": position, "error": lambda t: error(gradient_at(t))}
-    for name, (value, gradient) in rates.items():
-        cells[name] = value
-        cells[name + "_se"] = gradient and error(gradient)
-    return cells
+# The three models
+
+class Quantity(NamedTuple):
+    value: Decimal
+    gradient: list | None  # by the fit's parameters, or None if the value isn't measured
 
 
-def linear(points, _span):
+@dataclass
+class Fit:
+    model: str
+    vintages: int
+    chi_square: Decimal
+    covariance: list
+    mean_rate: Quantity
+    latest_rate: Quantity
+    acceleration: Quantity
+    position_at: Callable[[Decimal], Quantity]
+    is_only_the_line: bool = False
+
+    @property
+    def spare_years(self):
+        return self.vintages - PARAMETER_COUNTS[self.model]
+
+    @property
+    def aicc(self):
+        k = PARAMETER_COUNTS[self.model]
+        return self.chi_square + 2 * k + Decimal(2 * k * (k + 1)) / (self.vintages - k - 1)
+
+    def error(self, quantity):
+        """The standard error, widened by this fit's scatter."""
+        if quantity.gradient is None:
+            return None
+        variance = dot(quantity.gradient, [dot(row, quantity.gradient) for row in self.covariance])
+        return (variance * max(self.chi_square / self.spare_years, ONE)).sqrt()
+
+
+def linear(points):
     basis = lambda t: [ONE, t]
-    (a, b), chi_square = regress(points, basis)
-    return summary(chi_square, covariance(points, basis), lambda t: a + b * t, basis,
-                   mean_rate=(b, [0, 1]), latest_rate=(b, [0, 1]), acceleration=(0, None))
+    (a, b), covariance, chi_square = regress(points, basis)
+    return Fit("linear", len(points), chi_square, covariance,
+               mean_rate=Quantity(b, [0, 1]),
+               latest_rate=Quantity(b, [0, 1]),
+               acceleration=Quantity(0, None),
+               position_at=lambda t: Quantity(a + b * t, basis(t)))
 
 
-def accelerating(points, span):
+def accelerating(points):
+    span = points[-1].time
     basis = lambda t: [ONE, t, t * t]
-    (a, b, c), chi_square = regress(points, basis)
-    return summary(chi_square, covariance(points, basis), lambda t: a + b * t + c * t * t, basis,
-                   mean_rate=(b + c * span, [0, 1, span]),
-                   latest_rate=(b + 2 * c * span, [0, 1, 2 * span]), acceleration=(2 * c, [0, 0, 2]))
+    (a, b, c), covariance, chi_square = regress(points, basis)
+    return Fit("accelerating", len(points), chi_square, covariance,
+               mean_rate=Quantity(b + c * span, [0, 1, span]),
+               latest_rate=Quantity(b + 2 * c * span, [0, 1, 2 * span]),
+               acceleration=Quantity(2 * c, [0, 0, 2]),
+               position_at=lambda t: Quantity(a + b * t + c * t * t, basis(t)))
 
 
-def saturating(points, span):
-    """level + a * exp(-k * t), for k > 0."""
-    profile = lambda k: regress(points, lambda t: [ONE, (-k * t).exp()])
-    grid = [Decimal("1e-12")] + [Decimal("1e-4") * Decimal("1.25") ** i for i in range(60)]
-    grid = [k for k in grid if k * points[1][0] < 50]
-    at = min(range(len(grid)), key=lambda i: profile(grid[i])[1])
-    low, high = grid[max(at - 1, 0)], grid[min(at + 1, len(grid) - 1)]
+def jump(points):
+    """The saturating model's limit that's already level at the second vintage."""
+    span = points[-1].time
+    basis = lambda t: [ONE, Decimal(t == 0)]
+    (level, drop), covariance, chi_square = regress(points, basis)
+    return Fit("saturating", len(points), chi_square, covariance,
+               mean_rate=Quantity(-drop / span, [0, -1 / span]),
+               latest_rate=Quantity(0, None),
+               acceleration=Quantity(0, None),
+               position_at=lambda t: Quantity(level, basis(t)))
+
+
+def golden_section(f, low, high):
+    """Returns where f is lowest. Each step keeps one of its two inner points for the next."""
+    ratio = (Decimal(5).sqrt() - 1) / 2
+    left, right = high - ratio * (high - low), low + ratio * (high - low)
+    at_left, at_right = f(left), f(right)
     for _ in range(60):
-        inset = (high - low) * Decimal("0.382")
-        if profile(low + inset)[1] < profile(high - inset)[1]:
-            high -= inset
+        if at_left < at_right:
+            high, right, at_right = right, left, at_left
+            left = high - ratio * (high - low)
+            at_left = f(left)
         else:
-            low += inset
-    k = (low + high) / 2
-    (level, a), chi_square = profile(k)
+            low, left, at_left = left, right, at_right
+            right = low + ratio * (high - low)
+            at_right = f(right)
+    return (low + high) / 2
 
-    jump = lambda t: [ONE, Decimal(t == 0)]
-    (jump_level, drop), jump_chi_square = regress(points, jump)
-    if jump_chi_square - chi_square <= Decimal("1e-10") * (1 + jump_chi_square):  # See NOTES.md.
-        return summary(jump_chi_square, covariance(points, jump), lambda _: jump_level, jump,
-                       mean_rate=(-drop / span, [0, -1 / span]), latest_rate=(0, None), acceleration=(0, None))
+
+def regress_on_decay(points, k):
+    return regress(points, lambda t: [ONE, (-k * t).exp()])
+
+
+def best_decay(points):
+    chi_square = lambda k: regress_on_decay(points, k).chi_square
+    grid = [Decimal("1e-12")] + [Decimal("1e-4") * Decimal("1.25") ** i for i in range(60)]
+    grid = [k for k in grid if k * points[1].time < 50]
+    at = min(range(len(grid)), key=lambda i: chi_square(grid[i]))
+    return golden_section(chi_square, grid[max(at - 1, 0)], grid[min(at + 1, len(grid) - 1)])
+
+
+def beats(chi_square, limit):
+    """A curve has to beat a limit by more than rounding. See NOTES.md."""
+    return limit.chi_square - chi_square > Decimal("1e-10") * (1 + limit.chi_square)
+
+
+def saturating(points):
+    """level + a * exp(-k * t), for k > 0."""
+    span = points[-1].time
+    k = best_decay(points)
+    (level, a), _, chi_square = regress_on_decay(points, k)
+    if not beats(chi_square, jump(points)):
+        return jump(points)
+
+    def position_at(t):
+        left = (-k * t).exp()
+        return Quantity(level + a * left, [ONE, left, -a * t * left])
 
     e = (-k * span).exp()
-    jacobian = lambda t: [ONE, (-k * t).exp(), -a * t * (-k * t).exp()]
-    fit = summary(chi_square, covariance(points, jacobian), lambda t: level + a * (-k * t).exp(), jacobian,
-                  mean_rate=(a * (e - 1) / span, [0, (e - 1) / span, -a * e]),
-                  latest_rate=(-a * k * e, [0, -k * e, -a * e * (1 - k * span)]),
-                  acceleration=(a * k * k * e, [0, k * k * e, a * k * e * (2 - k * span)]))
-    line_chi_square = linear(points, span)["chi_square"]
-    fit["is_straight"] = line_chi_square - chi_square <= Decimal("1e-10") * (1 + line_chi_square)
-    return fit
+    covariance = regress(points, lambda t: position_at(t).gradient).covariance
+    return Fit("saturating", len(points), chi_square, covariance,
+               mean_rate=Quantity(a * (e - 1) / span, [0, (e - 1) / span, -a * e]),
+               latest_rate=Quantity(-a * k * e, [0, -k * e, -a * e * (1 - k * span)]),
+               acceleration=Quantity(a * k * k * e, [0, k * k * e, a * k * e * (2 - k * span)]),
+               position_at=position_at,
+               is_only_the_line=not beats(chi_square, linear(points)))
 
 
-def expected_cells(entries):
-    if not entries:
-        return {"vintages": 0, "model": "none"}
-    years = sorted({year for year, _, _ in entries})
+# A transect's fits and its setback line
+
+class Entry(NamedTuple):
+    year: int
+    position: str
+    uncertainty: str
+
+
+class Analysis(NamedTuple):
+    years: list
+    points: list
+    fits: list  # one for each model that qualifies, the linear one first
+    chosen: Fit | None
+
+
+class Options(NamedTuple):
+    horizon: int | None = None
+    baseline: str | None = None
+    since: int | None = None
+
+
+class Line(NamedTuple):
+    projected: Quantity
+    position: Decimal
+    source: str
+    contenders: list  # their models' names
+
+
+def analyze(entries):
+    years = sorted({entry.year for entry in entries})
     points = []
     for year in years:
-        group = [(Decimal(y), Decimal(u) ** -2) for when, y, u in entries if when == year]
-        weight = sum(w for _, w in group)
-        points.append((Decimal(year - years[0]), sum(y * w for y, w in group) / weight, weight))
+        group = [entry for entry in entries if entry.year == year]
+        weights = [Decimal(entry.uncertainty) ** -2 for entry in group]
+        position = dot(weights, [Decimal(entry.position) for entry in group]) / sum(weights)
+        points.append(Point(Decimal(year - years[0]), position, sum(weights)))
 
-    n = len(years)
-    cells = {"vintages": n, "first_year": years[0], "last_year": years[-1], "model": "none",
-             "last_position": points[-1][1], "fits": {}}
-    best = None
-    for model in (linear, accelerating, saturating):
-        name = model.__name__
-        k = PARAMETER_COUNTS[name]
-        if n < k + 2:
-            continue
-        fit = model(points, points[-1][0])
-        scatter = fit["chi_square"] / (n - k)
-        for column in ("mean_rate_se", "latest_rate_se", "acceleration_se"):
-            if fit[column] is not None and scatter > 1:
-                fit[column] *= scatter.sqrt()
-        fit["widening"] = max(scatter, ONE).sqrt()
-        cells["fits"][name] = fit
-        aicc = fit["chi_square"] + 2 * k + Decimal(2 * k * (k + 1)) / (n - k - 1)
-        cells["aicc_" + name] = aicc
-        if model is linear:
-            cells.update(linear_rate=fit["mean_rate"], linear_rate_se=fit["mean_rate_se"])
-        if best is None or aicc < best:
-            best = aicc
-            cells.update(fit, model=name)
-    return cells
+    fits = [model(points) for model in (linear, accelerating, saturating)
+            if len(years) >= PARAMETER_COUNTS[model.__name__] + 2]
+    return Analysis(years, points, fits, min(fits, key=lambda fit: fit.aicc, default=None))
 
 
-def expected_line(cells, horizon, baseline):
-    """Returns the five cells, and the notes on them."""
-    if cells["model"] == "none":
-        return {}, []
-    first, last = cells["first_year"], cells["last_year"]
-    if not last <= horizon <= last + 200:
-        return {}, ["no projection: the horizon is not within the 200 years from the last vintage"]
+def setback_line(analysis, options):
+    """Takes a fitted transect. Returns None if there's no horizon, or it's out of reach."""
+    first, last = analysis.years[0], analysis.years[-1]
+    if options.horizon is None or not last <= options.horizon <= last + 200:
+        return None
 
-    times = [Decimal(year - first) for year in range(last, horizon + 1)]
-    landward = -1 if baseline == "land" else 1
-    choices = [("last_vintage", cells["last_position"])]
-    for name, fit in cells["fits"].items():
-        behind = round(cells["aicc_" + name], 6) - round(cells["aicc_" + cells["model"]], 6)
-        if behind <= 6 and not fit.get("is_straight"):
-            choices += [(name, fit["position"](t) + landward * 2 * fit["widening"] * fit["error"](t))
-                        for t in times]
+    times = [Decimal(year - first) for year in range(last, options.horizon + 1)]
+    landward = -1 if options.baseline == "land" else 1
+    contenders = [fit for fit in analysis.fits if not fit.is_only_the_line
+                  and round(fit.aicc, 6) - round(analysis.chosen.aicc, 6) <= 6]
+    choices = [("last_vintage", analysis.points[-1].position)]
+    for fit in contenders:
+        for shore in map(fit.position_at, times):
+            choices.append((fit.model, shore.value + landward * 2 * fit.error(shore)))
     source, position = max(choices, key=lambda choice: landward * choice[1])
-    chosen = cells["fits"][cells["model"]]
-    line = {"projected_position": chosen["position"](times[-1]),
-            "projected_position_se": chosen["widening"] * chosen["error"](times[-1]),
-            "setback_position": position, "setback_distance": abs(position - cells["last_position"]),
-            "setback_from": source}
+    projected = analysis.chosen.position_at(times[-1])
+    return Line(projected, position, source, [fit.model for fit in contenders])
+
+
+# The row that the program should print
+
+def latest_rate_notes(fit):
+    if fit.model == "accelerating":
+        mean, latest = round(fit.mean_rate.value, 6), round(fit.latest_rate.value, 6)
+        if latest != 0 and mean * latest <= 0:
+            return [TURNED_AROUND]
+        if abs(latest) < abs(mean):
+            return [SLOWING_DOWN]
+    if fit.model == "saturating":
+        error = fit.error(fit.latest_rate)
+        if error is None:
+            return [ALREADY_LEVEL]
+        if error >= abs(fit.latest_rate.value):
+            return [POORLY_KNOWN]
+    return []
+
+
+def line_notes(analysis, line, horizon):
+    if line is None:
+        return [] if horizon is None else [OUT_OF_REACH]
+    first, last = analysis.years[0], analysis.years[-1]
     notes = []
     if horizon - last > last - first:
-        notes.append("far horizon: it is further ahead than the record is long")
-    if cells["model"] == "linear" and "accelerating" not in dict(choices):
-        notes.append("no acceleration allowed for: the record has too few years")
-    return line, notes
+        notes.append(FAR_HORIZON)
+    if analysis.chosen.model == "linear" and "accelerating" not in line.contenders:
+        notes.append(NO_ACCELERATION)
+    return notes
 
 
-def expected_note(cells, line_notes):
-    if cells["model"] == "none":
-        return "too few distinct years for any model"
-    mean, latest = round(cells["mean_rate"], 6), round(cells["latest_rate"], 6)
-    notes = []
-    if cells["model"] == "accelerating":
-        if latest != 0 and mean * latest <= 0:
-            notes.append("turned around: the latest rate runs against the earlier movement")
-        elif abs(latest) < abs(mean):
-            notes.append("slowing down: the latest rate is smaller than the mean rate")
-    if cells["model"] == "saturating":
-        if cells["latest_rate_se"] is None:
-            notes.append("already level at the second vintage: the latest rate is not measured")
-        elif cells["latest_rate_se"] >= abs(cells["latest_rate"]):
-            notes.append("how fast it leveled off is poorly known: "
-                         "the latest rate is less sure than its standard error says")
-    notes += line_notes
-    if round(cells["chi_square"], 6) > 4 * (cells["vintages"] - PARAMETER_COUNTS[cells["model"]]):
-        notes.append("poor fit: the positions scatter far more than their uncertainties allow")
-    return "; ".join(notes)
+def scatter_notes(fit):
+    return [POOR_FIT] if round(fit.chi_square, 6) > 4 * fit.spare_years else []
 
+
+def estimate_cells(column, fit, quantity):
+    return {column: quantity.value, column + "_se": fit.error(quantity)}
+
+
+def expected_cells(analysis, options):
+    """Maps each heading to its text or its number. A cell that's None or left out is empty."""
+    years, chosen = analysis.years, analysis.chosen
+    cells = {"vintages": len(years),
+             "first_year": min(years, default=None),
+             "last_year": max(years, default=None)}
+    if chosen is None:
+        return cells | {"model": "none", "note": TOO_FEW_YEARS}
+
+    cells |= {"model": chosen.model, "chi_square": chosen.chi_square}
+    cells |= estimate_cells("mean_rate", chosen, chosen.mean_rate)
+    cells |= estimate_cells("latest_rate", chosen, chosen.latest_rate)
+    cells |= estimate_cells("acceleration", chosen, chosen.acceleration)
+    cells |= estimate_cells("linear_rate", analysis.fits[0], analysis.fits[0].mean_rate)
+    cells |= {"aicc_" + fit.model: fit.aicc for fit in analysis.fits}
+
+    line = setback_line(analysis, options)
+    if line is not None:
+        cells |= estimate_cells("projected_position", chosen, line.projected)
+        cells |= {"setback_position": line.position,
+                  "setback_distance": abs(line.position - analysis.points[-1].position),
+                  "setback_from": line.source}
+
+    notes = (latest_rate_notes(chosen) + line_notes(analysis, line, options.horizon)
+             + scatter_notes(chosen))
+    return cells | {"note": "; ".join(notes)}
+
+
+# The comparison
 
 def made_up_transect(rng, swing):
     """The positions stray by `swing` times their uncertainties."""
@@ -196,8 +337,17 @@ def made_up_transect(rng, swing):
     for year in years + rng.sample(years, len(years) // 4):
         uncertainty = rng.uniform(0.2, 8)
         position = 300 + shape(year - min(years)) + rng.gauss(0, swing * uncertainty)
-        entries.append((year, f"{position:.2f}", f"{uncertainty:.2f}"))
+        entries.append(Entry(year, f"{position:.2f}", f"{uncertainty:.2f}"))
     return entries
+
+
+def run_program(rows, options):
+    arguments = [f"--{name}={value}" for name, value in options._asdict().items() if value]
+    table = "transect,year,position,uncertainty\n" + "".join(
+        f"{name},{entry.year},{entry.position},{entry.uncertainty}\n" for name, entry in rows)
+    run = subprocess.run([os.environ["PROGRAM"], *arguments], input=table,
+                         capture_output=True, text=True, check=True)
+    return list(csv.DictReader(io.StringIO(run.stdout)))
 
 
 def agrees(found, expected):
@@ -206,48 +356,82 @@ def agrees(found, expected):
     return found != "" and abs(Decimal(found) - expected) <= Decimal("1e-6")
 
 
-def check_run(rows, fitted, horizon=None, baseline=None, since=None):
-    """Runs the program, compares every cell, and returns its rows."""
-    options = ["--horizon", str(horizon), "--baseline", baseline] if horizon else []
-    options += ["--since", str(since)] if since else []
-    output = subprocess.run([os.environ["PROGRAM"], *options], capture_output=True, text=True, check=True,
-                            input="transect,year,position,uncertainty\n" + "".join(rows)).stdout
-    results = list(csv.DictReader(io.StringIO(output)))
-    assert [row["transect"] for row in results] == list(dict.fromkeys(r.split(",")[0] for r in rows))
-
-    for row in results:
-        cells = fitted[row["transect"]]
-        line, line_notes = expected_line(cells, horizon, baseline) if horizon else ({}, [])
-        expected = {**cells, **line, "note": expected_note(cells, line_notes)}
+def check_run(rows, analyses, options):
+    """Runs the program, compares every cell, and returns the rows that it printed."""
+    printed = run_program(rows, options)
+    assert [row["transect"] for row in printed] == list(dict.fromkeys(name for name, _ in rows))
+    for row in printed:
+        expected = expected_cells(analyses[row["transect"]], options)
         for column in row.keys() - {"transect"}:
-            assert agrees(row[column], expected.get(column)), (column, expected.get(column), options, row)
-    return results
+            wanted = expected.get(column)
+            assert agrees(row[column], wanted), (column, wanted, options, row)
+    return printed
 
 
-def main():
-    rng = random.Random(int(os.environ.get("SEED", 1)))
+# The first horizon is before some last vintages, and the last is over 200 years after some.
+HORIZONS = [Options(2015, "sea"), Options(2075, "land"), Options(2075, "sea"), Options(2210, "land")]
+SINCE = 1970
+
+
+def check_sample(seed):
+    """Checks 300 made-up transects, and returns what was printed for each set of options."""
+    rng = random.Random(seed)
     transects = {f"T{i}": made_up_transect(rng, 1 if i < 150 else 3) for i in range(300)}
-    rows = [f"{name},{year},{y},{u}\n" for name, entries in transects.items() for year, y, u in entries]
+    rows = [(name, entry) for name, entries in transects.items() for entry in entries]
     rng.shuffle(rows)
-    fitted = {name: expected_cells(entries) for name, entries in transects.items()}
 
-    kinds = Counter((row["model"], row["note"]) for row in check_run(rows, fitted))
-    assert len(kinds) == 15, f"no fit, and each model and caveat with and without a poor fit: {kinds}"
-
-    # The first horizon is before some last vintages, and the last is over 200 years after some.
-    for horizon, baseline in [(2015, "sea"), (2075, "land"), (2075, "sea"), (2210, "land")]:
-        sources = {row["setback_from"] for row in check_run(rows, fitted, horizon, baseline)}
-        assert sources == {"", "last_vintage", *PARAMETER_COUNTS}, (horizon, baseline, sources)
+    whole = {name: analyze(entries) for name, entries in transects.items()}
+    printed = {options: check_run(rows, whole, options) for options in [Options(), *HORIZONS]}
 
     # The program gets every row, and the plain version gets only those that are kept. Fitting again
     # is slow, so this takes a quarter of the transects.
-    kept = {name: expected_cells([entry for entry in transects[name] if entry[0] >= 1970])
+    kept = {name: analyze([entry for entry in transects[name] if entry.year >= SINCE])
             for name in list(transects)[::4]}
-    their_rows = [row for row in rows if row.split(",")[0] in kept]
-    check_run(their_rows, kept, 2075, "land", since=1970)
-    results = check_run(their_rows, kept, since=1970)
-    assert {row["model"] for row in results} == {"none", *PARAMETER_COUNTS}
-    assert any(row["vintages"] == "0" for row in results)
+    their_rows = [(name, entry) for name, entry in rows if name in kept]
+    for options in [Options(since=SINCE), Options(2075, "land", SINCE)]:
+        printed[options] = check_run(their_rows, kept, options)
+    return printed
+
+
+# Each model and note that a row may have without a horizon, unless its fit fails.
+KINDS = {
+    ("none", TOO_FEW_YEARS),
+    ("linear", ""),
+    ("linear", POOR_FIT),
+    ("accelerating", ""),
+    ("accelerating", POOR_FIT),
+    ("accelerating", TURNED_AROUND),
+    ("accelerating", f"{TURNED_AROUND}; {POOR_FIT}"),
+    ("accelerating", SLOWING_DOWN),
+    ("accelerating", f"{SLOWING_DOWN}; {POOR_FIT}"),
+    ("saturating", ""),
+    ("saturating", POOR_FIT),
+    ("saturating", ALREADY_LEVEL),
+    ("saturating", f"{ALREADY_LEVEL}; {POOR_FIT}"),
+    ("saturating", POORLY_KNOWN),
+    ("saturating", f"{POORLY_KNOWN}; {POOR_FIT}"),
+}
+
+
+def check_variety(printed):
+    """Checks that a sample has every kind of row, and every source of a line."""
+    kinds = {(row["model"], row["note"]) for row in printed[Options()]}
+    assert kinds == KINDS, f"missing: {KINDS - kinds}, unexpected: {kinds - KINDS}"
+    for options in HORIZONS:
+        sources = {row["setback_from"] for row in printed[options]}
+        assert sources == {"", "last_vintage", *PARAMETER_COUNTS}, (options, sources)
+
+    trimmed = printed[Options(since=SINCE)]
+    assert {row["model"] for row in trimmed} == {"none", *PARAMETER_COUNTS}
+    assert any(row["vintages"] == "0" for row in trimmed)
+
+
+def main():
+    check_variety(check_sample(seed=1))
+
+    # Another sample may lack a rare kind by chance, so only its cells are checked.
+    if "SEED" in os.environ:
+        check_sample(int(os.environ["SEED"]))
 
 
 main()
