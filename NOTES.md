@@ -60,11 +60,11 @@ None.
   rounding errors don't decide a tie. That stops working once chi-square is over about 1e9, and
   over 1e15 they can even make a curve beat a line that fits as well.
 - A fit fails if the arithmetic overflows, if Gauss-Newton doesn't converge, or if a position is
-  over 1e12 times the smallest uncertainty away from the first position. The transect then gets no
-  model at all, since the one that failed might have been the best.
+  over 1e12 times the smallest uncertainty away from the first position.
 
 ### Output
-- A transect keeps the place of its first row, even if `--since` leaves that row out.
+- A transect keeps the place of its first row, even if `--since` leaves that row out. With no row
+  left, its `vintages` is 0, and `first_year` and `last_year` are empty.
 - Names are printed as they came, with no marks against spreadsheet formulas.
 - A row gets `no projection: the numbers are too large` if its setback distance is past the largest
   number, about 1.8e308, or if in any year up to the horizon a contender's position, widened error
