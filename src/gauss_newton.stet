@@ -1,7 +1,6 @@
 // The Gauss-Newton step, which moves a model's parameters toward its lowest chi-square.
 //
 // One step is all that a line or a parabola needs. saturating.stet builds its search from many.
-import hint
 import extra/dual { Dual }
 import ./least_squares { System }
 import ./models { Model, Parameters }
@@ -52,24 +51,30 @@ fn take_step(model: Model, points: [Point], from: Parameters<F64>, free: Free) -
 // chi-square.
 const max_plain_range = 1e6
 
-// Works out the chi-square of the parameters that a step led to.
-fn measure(model: Model, points: [Point], parameters: Parameters<F64>, free: Free) -> Solution {
-  is_nearly_exact = points.any(point => {
+fn is_nearly_exact(points: [Point], parameters: Parameters<F64>) -> Bool {
+  points.any(point => {
     parameters.end.abs() + point.position.abs() > max_plain_range * point.uncertainty
   })
+}
 
-  chi_square = if is_nearly_exact {
-    // Rounding in the parameters can give a nearly exact point a residual that's big enough to
-    // decide between two fits. So this is what a further step would leave, though that step is too
-    // small for the parameters to hold.
-    hint.cold_path()
+fn plain_chi_square(model: Model, points: [Point], parameters: Parameters<F64>) -> F64 {
+  points.sum(point => {
+    ((point.position - model.position(parameters, point.progress)) / point.uncertainty).powi(2)
+  })
+}
+
+// Rounding in the parameters can give a nearly exact point a residual that's big enough to decide
+// between two fits. Chi-square is then taken as what a further step would leave, though that step
+// is too small for the parameters to hold.
+fn chi_square_at(model: Model, points: [Point], parameters: Parameters<F64>, free: Free) -> F64 {
+  if is_nearly_exact(points, parameters) {
     linearize(model, points, parameters, free).leftover
   } else {
-    points.sum(point => {
-      ((point.position - model.position(parameters, point.progress)) / point.uncertainty).powi(2)
-    })
+    plain_chi_square(model, points, parameters)
   }
+}
 
+fn solution_of(parameters: Parameters<F64>, chi_square: F64) -> Solution {
   if not chi_square.is_finite() { fail Breakdown.out_of_range }
   Solution { parameters, chi_square }
 }
@@ -77,7 +82,8 @@ fn measure(model: Model, points: [Point], parameters: Parameters<F64>, free: Fre
 // Finds the best values of the free parameters, in one step. The model has to be linear in those,
 // as the saturating one is while its bend is held.
 pub fn solve(model: Model, points: [Point], from: Parameters<F64>, free: Free) -> Solution {
-  measure(model, points, take_step(model, points, from, free), free)
+  parameters = take_step(model, points, from, free)
+  solution_of(parameters, chi_square_at(model, points, parameters, free))
 }
 
 pub fn flat_guess(bend: F64) -> Parameters<F64> { Parameters { end: 0.0, change: 0.0, bend } }
@@ -90,10 +96,14 @@ pub fn solve_accelerating(points: [Point]) -> Solution {
   solve(:accelerating, points, flat_guess(0.0), :all_three)
 }
 
-// Solves with each of these bends held in turn. Calling `solve` for each would make a run 60%
-// longer, since this is only vectorized as two passes, and with the `cold_path` in `measure`.
-pub inline fn solve_for_bends(model: Model, points: [Point], bends: [F64]) -> List<Solution> {
-  bends
-    .map(bend => take_step(model, points, flat_guess(bend), :end_and_change))
-    .map(parameters => measure(model, points, parameters, :end_and_change))
+// Gives what `solve` would for each of these bends, held in turn. Calling that would make a run 60%
+// longer, since a pass over the bends is only vectorized if it doesn't test for nearly exact
+// points.
+pub fn solve_for_bends(model: Model, points: [Point], bends: [F64]) -> List<Solution> {
+  found = bends.map(bend => take_step(model, points, flat_guess(bend), :end_and_change))
+  if found.any(parameters => is_nearly_exact(points, parameters)) {
+    return found.map(at => solution_of(at, chi_square_at(model, points, at, :end_and_change)))
+  }
+
+  found.map(at => solution_of(at, plain_chi_square(model, points, at)))
 }

@@ -35,3 +35,11 @@ test "overflow is a breakdown" {
   points[1].position = 1e300
   expect solve_linear(points) fails :out_of_range
 }
+
+test "solving for many bends at once gives what solving for each does" {
+  var points = points_on(:saturating, Parameters { end: 85.0, change: -35.0, bend: 4.0 })
+  points[each(0..points.size)].uncertainty = each(1.0, 1.7e-4, 1e-10)
+  bends = [0.0, 0.5, 4.0, 9.0, 300.0]
+  expect solve_for_bends(:saturating, points, bends)
+    == bends.map(bend => solve(:saturating, points, flat_guess(bend), :end_and_change))
+}
