@@ -26,7 +26,12 @@ pub fn as_variables(parameters: Parameters<F64>) -> Parameters<Dual<F64, 3>> {
 }
 
 // The weighted Jacobian and residuals. Their least-squares solution is the Gauss-Newton step.
-pub fn linearize(model: Model, points: [Point], parameters: Parameters<F64>, free: Free) -> System {
+pub inline fn linearize(
+  model: Model,
+  points: [Point],
+  parameters: Parameters<F64>,
+  free: Free,
+) -> System {
   variables = as_variables(parameters)
   var system = System.new(free.count)
   for point in points {
@@ -97,11 +102,12 @@ pub fn solve_accelerating(points: [Point]) -> Solution {
 }
 
 // Gives what `solve` would for each of these bends, held in turn. Calling that would make a run 60%
-// longer, since a pass over the bends is only vectorized if it doesn't test for nearly exact
-// points.
+// longer, since its test for nearly exact points keeps the loop from being vectorized.
 pub fn solve_for_bends(model: Model, points: [Point], bends: [F64]) -> List<Solution> {
   found = bends.map(bend => take_step(model, points, flat_guess(bend), :end_and_change))
-  if found.any(parameters => is_nearly_exact(points, parameters)) {
+
+  // The larger the end is, the more it's rounded.
+  if found.max_by(at => at.end.abs()) is some(largest) and is_nearly_exact(points, largest) {
     return found.map(at => solution_of(at, chi_square_at(model, points, at, :end_and_change)))
   }
 
